@@ -1,0 +1,54 @@
+// The cheapest cost of each length, for one slot, two slots and so on, found by trying every place
+// for the first snapshot.
+fn cheapest_by_search(longest: Int, most_slots: Int) -> List<List<Int>> {
+  var rows: List<List<Int>> = [List.filled_by(longest + 1, length => length * (length - 1) / 2)]
+  for slots in 2..=most_slots {
+    var row: List<Int> = [0, 0]
+    for length in 2..=longest {
+      var best = Int.max_value()
+      for first in 1..length {
+        best = min(best, first + rows[slots - 2][length - first] + row[first])
+      }
+
+      row.push(best)
+    }
+
+    rows.push(row)
+  }
+
+  rows
+}
+
+test "the formula gives the least cost that a search finds, and the stride achieves it" {
+  cheapest = cheapest_by_search(150, 9)
+  for slots in 1..=9 {
+    for length in 0..=150 {
+      expect forward_steps(length, slots) == cheapest[slots - 1][length]
+    }
+  }
+
+  for slots in 2..=9 {
+    for length in 2..=150 {
+      first = stride(length, slots)
+      cost = first + cheapest[slots - 2][length - first] + cheapest[slots - 1][first]
+      expect cost == cheapest[slots - 1][length]
+    }
+  }
+}
+
+test "at any size, a stride splits a stretch at no extra cost" (
+  length: StepCount,
+  slots: SlotCount,
+) {
+  if length < 2 or slots < 2 { return }
+  first = stride(length, slots)
+  expect forward_steps(length, slots)
+    == first + forward_steps(length - first, slots - 1) + forward_steps(first, slots)
+}
+
+test forward_steps {
+  10, 3                      => 15  // This is the example in Griewank and Walther's paper.
+  1000, 1000                 => 999
+  max_steps, 1               => 499_999_999_500_000_000
+  max_steps, Int.max_value() => 999_999_999
+}

@@ -1,0 +1,67 @@
+// Decides which snapshots to keep and which stretches to recompute. It knows nothing about the
+// ocean or the disk.
+//
+// The snapshots form a stack. Slot 0 has the starting state, and each later slot has a later step.
+// The schedule depends only on that stack and on how many steps remain, so it's never saved: a run
+// that adopts the same snapshots makes the same choices.
+import ./binomial { SlotCount, Step }
+
+pub data Snapshot { slot: Int, step: Step }
+
+pub type Plan {
+  pub readonly slots: SlotCount,
+  pub readonly remaining: Step,   // The next step to consume is the one before this.
+  pub readonly kept: List<Step>,  // The step in each slot that's in use.
+}
+  claim 1 <= @kept.size <= @slots
+  claim @kept[0] == 0
+  claim every slot in 1..@kept.size { @kept[slot - 1] < @kept[slot] < @remaining }
+
+pub fn Plan.new(slots: SlotCount, remaining: Step) -> Plan { Plan { slots, remaining, kept: [0] } }
+
+pub fn Plan.latest(self) -> Snapshot {
+  Snapshot { slot: @kept.size - 1, step: @kept[@kept.size - 1] }
+}
+
+// Takes a snapshot of this step into the plan, and returns the slot where it belongs. Returns none
+// if there's no room for it, or no use.
+pub fn Plan.adopt(edit self, step: Step) -> Int? {
+  if @kept.size >= @slots or not @latest().step < step < @remaining { return none }
+  @kept.push(step)
+  @kept.size - 1
+}
+
+// Chooses the next snapshot to take on the way from the latest one to the step that's due. Returns
+// none when the rest of the way needs no more.
+pub fn Plan.next_snapshot(edit self) -> Snapshot? {
+  latest = @latest()
+  length = @remaining - latest.step
+  if length < 2 { return none }
+
+  step = latest.step + binomial.stride(length, @slots - latest.slot)
+  if step == @remaining - 1 { return none }
+  @kept.push(step)
+  @latest()
+}
+
+// Notes that the step that was due has been consumed. Returns the slot that this frees, if any.
+pub fn Plan.finish_step(edit self) -> Int? {
+  require @remaining > 0
+
+  latest = @latest()
+  is_spent = latest.slot > 0 and latest.step == @remaining - 1
+  if is_spent { @kept.truncate(latest.slot) }
+  @remaining -= 1
+  if is_spent { latest.slot } else { none }
+}
+
+// Returns the number of forward steps that the rest of the plan takes.
+pub fn Plan.forward_steps(self) -> Int {
+  var total = 0
+  for slot, step in @kept {
+    end = @kept.get(slot + 1) else @remaining
+    total += binomial.forward_steps(end - step, @slots - slot)
+  }
+
+  total
+}

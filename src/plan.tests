@@ -1,0 +1,82 @@
+// Follows a plan through one step, and returns the number of forward steps that it took.
+fn follow_one_step(edit plan: Plan) -> Int {
+  from = plan.latest().step
+  while plan.next_snapshot() is some(snapshot) {
+    expect 0 < snapshot.slot < plan.slots and from < snapshot.step < plan.remaining
+  }
+
+  cost = plan.remaining - 1 - from
+  expect cost >= 0
+  expect plan.finish_step() != 0
+  cost
+}
+
+fn follow_to_end(take plan: Plan) -> Int {
+  var cost = 0
+  while plan.remaining > 0 { cost += follow_one_step(edit plan) }
+  expect plan.kept == [0]
+  cost
+}
+
+// The plan that a new run makes if it finds snapshots of these steps.
+fn replan(before: Plan, survivors: [Step]) -> Plan {
+  var plan = Plan.new(before.slots, before.remaining)
+  for step in survivors { expect plan.adopt(step) == plan.kept.size - 1 }
+  plan
+}
+
+test "ten steps with three slots" {
+  var plan = Plan.new(3, 10)
+  expect plan.next_snapshot() == Snapshot { slot: 1, step: 4 }
+  expect plan.next_snapshot() == Snapshot { slot: 2, step: 7 }
+  expect plan.next_snapshot() is none
+  expect [plan.finish_step(), plan.finish_step(), plan.finish_step()] == [none, none, 2]
+  expect plan.next_snapshot() == Snapshot { slot: 2, step: 5 }
+}
+
+test "an unbroken run costs the binomial minimum" {
+  for slots in 1..=7 {
+    for steps in 0..=130 {
+      expect follow_to_end(Plan.new(slots, steps)) == binomial.forward_steps(steps, slots)
+    }
+  }
+}
+
+test "planning again after any step costs nothing, if every snapshot survives" {
+  slots = each(1..=5)
+  var plan = Plan.new(slots, 60), spent = 0
+  while plan.remaining > 0 {
+    spent += follow_one_step(edit plan)
+    expect spent + follow_to_end(replan(plan, plan.kept[1..])) == binomial.forward_steps(60, slots)
+  }
+}
+
+test "losing any of the snapshots costs at most one more pass, and the forecast is exact" {
+  var plan = Plan.new(each(2..=5), 40)
+  while plan.remaining > 0 {
+    _ = follow_one_step(edit plan)
+    for choice in 0..(1 << (plan.kept.size - 1)) {
+      var survivors = List<Step>()
+      for index, step in plan.kept[1..] {
+        if ((choice >> index) & 1) == 1 { survivors.push(step) }
+      }
+
+      resumed = replan(plan, survivors)
+      cost = follow_to_end(resumed)
+      expect cost == resumed.forward_steps()
+      expect cost <= plan.forward_steps() + plan.remaining
+    }
+  }
+}
+
+test "a snapshot that's spent, out of order or one too many isn't adopted" {
+  var plan = Plan.new(3, 10)
+  expect plan.adopt(0) is none
+  expect plan.adopt(10) is none
+  expect plan.adopt(5) == 1
+  expect plan.adopt(5) is none
+  expect plan.adopt(4) is none
+  expect plan.adopt(6) == 2
+  expect plan.adopt(7) is none
+  expect plan.kept == [0, 5, 6]
+}

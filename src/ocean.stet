@@ -6,6 +6,7 @@
 // The grid is staggered (Arakawa's C grid). A cell has its height at its center, its eastward
 // speed on its west side, its northward speed on its south side, and its spin at its southwest
 // corner. A ring of land cells surrounds the chart, so every sea cell has neighbors.
+import bytes { Bytes }
 import math { tau }
 import random
 import ./binomial { Step }
@@ -43,6 +44,8 @@ fn Grid.place(self, cell: Int, east: F64, north: F64) -> Point {
 // The state of the sea at the start of a time step.
 pub type Ocean { pub readonly grid: Grid, pub readonly step: Step, water: Water }
   where water.height.size == grid.cells()
+
+pub Ocean is Bytes
 
 // Speeds are in m/s. The height is the layer's extra thickness, in m.
 data Water { east: List<F64>, north: List<F64>, height: List<F64> }

@@ -1,5 +1,6 @@
 // The backward trace: imaginary drifters that start where the debris was found, and are carried
 // back through each time step's currents.
+import bytes { Bytes }
 import random
 import ./binomial { Step, StepCount }
 import ./chart { Point }
@@ -19,6 +20,8 @@ pub type Trace {
   pub readonly drifters: List<Point>,
   seed: u64,
 } where drifters.all(drifter => chart.is_sea(drifter))
+
+pub Trace is Bytes
 
 pub fn Trace.new(found: Point, count: DrifterCount, steps: StepCount, seed: u64) -> Trace {
   require chart.is_sea(found)

@@ -1,0 +1,108 @@
+// Turns the finished trace's drifters into a map of likely origins.
+import ./chart { Point }
+import ./job { Job }
+
+// The number of drifters in each tile of the chart, row by row from the southwest.
+pub type Tiles {
+  pub readonly width_km: TileSide,
+  pub readonly height_km: TileSide,
+  pub readonly counts: List<Int>,
+}
+
+// Each of these divides both sides of the chart.
+pub type TileSide = Int where it is 20 | 40 | 80
+
+pub fn Tiles.new(width_km: TileSide, height_km: TileSide, drifters: [Point]) -> Tiles {
+  // Every drifter is counted, and only once.
+  claim result.counts.sum() == drifters.size
+
+  var counts = List.filled((chart.width_km / width_km) * (chart.height_km / height_km), 0)
+  for drifter in drifters { counts[tile_of(drifter, width_km, height_km)] += 1 }
+  Tiles { width_km, height_km, counts }
+}
+
+fn tile_of(point: Point, width_km: TileSide, height_km: TileSide) -> Int {
+  x = point.x.to_int(0, chart.width_km - 1) else panic("the point is on the chart")
+  y = point.y.to_int(0, chart.height_km - 1) else panic("the point is on the chart")
+  y / height_km * (chart.width_km / width_km) + x / width_km
+}
+
+fn Tiles.columns(self) -> Int { chart.width_km / @width_km }
+
+pub fn Tiles.center(self, tile: Int) -> Point {
+  Point {
+    x: F64(tile % @columns() * @width_km + @width_km / 2),
+    y: F64(tile / @columns() * @height_km + @height_km / 2),
+  }
+}
+
+// Together with the bands above it, a band has at least this share of the drifters.
+pub table Band | percent: Int | symbol: Str {
+  likeliest    | 50           | "@"
+  likely       | 80           | "o"
+  possible     | 95           | ":"
+  unlikely     | 100          | "."
+}
+
+// Returns each tile's band, or none if it's empty. Tiles with equal counts share a band.
+pub fn Tiles.bands(self) -> List<Band?> {
+  total = @counts.sum()
+  var band_of_count = Map<Int, Band>(), in_fuller_tiles = 0
+  for count in reverse @counts.sorted() {
+    band = Band.all.first_where(each => in_fuller_tiles * 100 < each.percent * total) else break
+    _ = band_of_count.get_or_insert(count, band)
+    in_fuller_tiles += count
+  }
+
+  @counts.map(count => band_of_count.get(count))
+}
+
+fn drawing(found: Point, drifters: [Point]) -> Text {
+  tiles = Tiles(20, 40, drifters)  // A character is about twice as tall as it's wide.
+  bands = tiles.bands()
+  border = "+{"-".repeat(tiles.columns())}+\n"
+  var text = copy border
+  for row in reverse 0..bands.size / tiles.columns() {
+    text.add("|")
+    for tile in row * tiles.columns()..(row + 1) * tiles.columns() {
+      if tile == tile_of(found, tiles.width_km, tiles.height_km) {
+        text.add("X")
+      } else if bands[tile] is some(band) {
+        text.add(band.symbol)
+      } else {
+        text.add(if chart.is_sea(tiles.center(tile)) { " " } else { "#" })
+      }
+    }
+
+    text.add("|\n")
+  }
+
+  text + border
+}
+
+fn likeliest_squares(drifters: [Point]) -> Text {
+  tiles = Tiles(80, 80, drifters)
+  ranked = List.filled_by(tiles.counts.size, tile => tile).sorted_by(tile => -tiles.counts[tile])
+  var text = "The likeliest 80 km squares:\n"
+  for tile in ranked.first_items(5) {
+    if tiles.counts[tile] == 0 { break }
+    percent = 100.0 * F64(tiles.counts[tile]) / F64(drifters.size)
+    center = tiles.center(tile)
+    text.add(
+      "{percent.to_fixed(1).pad_start(7)}%  around {center.x} km east, {center.y} km north\n"
+    )
+  }
+
+  text
+}
+
+pub fn title(job: Job) -> Text {
+  "Where the debris found at {job.found.x} km east, {job.found.y} km north was {job.days()} days earlier"
+}
+
+// Returns the map as text for a terminal.
+pub fn report(job: Job, drifters: [Point]) -> Text {
+  key = Band.all.map(band => "{band.symbol} {band.percent}%").join("  ")
+  legend = "X found  # land  Chance that it was within: {key}"
+  "{title(job)}\n{drawing(job.found, drifters)}{legend}\n\n{likeliest_squares(drifters)}"
+}

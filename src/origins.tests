@@ -1,0 +1,47 @@
+// Puts these numbers of drifters in a row of 80 km squares, from 400 km east.
+fn crowds(sizes: [Int]) -> List<Point> {
+  var drifters = List<Point>()
+  for index, size in sizes {
+    drifters.grow_by(size, Point { x: 400.0 + 80.0 * F64(index), y: 500.0 })
+  }
+
+  drifters
+}
+
+fn bands_of(sizes: [Int]) -> List<Band?> {
+  first = 6 * 18 + 5
+  copy Tiles(80, 80, crowds(sizes)).bands()[first..first + sizes.size]
+}
+
+test "a band ends once its share is reached" {
+  expect bands_of([30, 50, 0, 5, 15]) == [:likely, :likeliest, none, :unlikely, :possible]
+  expect bands_of([49, 48, 3]) == [:likeliest, :likeliest, :unlikely]
+  expect bands_of([1]) == [:likeliest]
+}
+
+test "equal tiles share a band" {
+  expect bands_of([2, 2, 2]) == [:likeliest, :likeliest, :likeliest]
+}
+
+test "the corners of the chart are in the first tile and the last" {
+  tiles = Tiles(20, 40, [Point { x: 0.001, y: 0.001 }, Point { x: 1439.999, y: 959.999 }])
+  expect tiles.counts.first() == 1 and tiles.counts.last() == 1
+  expect tiles.center(tiles.counts.size - 1) == Point { x: 1430.0, y: 940.0 }
+}
+
+test "the report has north at the top, and ranks the squares" {
+  found = Point { x: 700.0, y: 950.0 }
+  job = Job { found, steps: 10, snapshots: 2, grid: :coarse, drifters: 100, seed: 1 }
+  text = report(job, crowds([30, 50, 0, 5, 15]))
+  lines = text.lines()
+  expect lines[0] == "Where the debris found at 700 km east, 950 km north was 2.5 days earlier"
+  expect lines[2] == "|###################                X                              ######|"
+  expect lines[13] == "|                    o   @       .   :                                   |"
+  expect lines[29..] == [
+    "The likeliest 80 km squares:",
+    "   50.0%  around 520 km east, 520 km north",
+    "   30.0%  around 440 km east, 520 km north",
+    "   15.0%  around 760 km east, 520 km north",
+    "    5.0%  around 680 km east, 520 km north",
+  ]
+}

@@ -1,0 +1,113 @@
+// The folder that holds a job's files, and the only code that touches the disk.
+//
+// Each snapshot is written straight into its numbered slot, with no temporary copy. So the limit on
+// snapshots is a limit on slot numbers, and holds wherever a kill falls.
+import bytes { Bytes }
+import file_changes
+import file_trees
+import io
+import ./job { Job }
+import ./ocean { Ocean }
+import ./sealed
+import ./trace { Trace }
+
+const snapshot_prefix = "snapshot-"
+const trace_name = "trace"
+
+// A run that has just been killed may take a moment to let go of the folder.
+const lock_wait = 2s
+
+// Each file names its job, so that one from another folder is never used.
+data SavedOcean { job: Job, state: Ocean }
+data SavedTrace { job: Job, trace: Trace }
+
+SavedOcean is Bytes { is_saved = true }
+SavedTrace is Bytes { is_saved = true }
+
+pub type Problem = in_use | not_ours | other_job(Job) | damaged_start | damaged_trace
+
+pub type Workspace { pub readonly job: Job, folder: io.Folder, lock: io.Lock }
+
+fn slot_name(slot: Int) -> Text { "{snapshot_prefix}{slot}" }
+
+// Takes the folder for this run alone, and saves the starting state there if the job is new.
+pub fn Workspace.open(path: Path, job: Job, make_start: fn() -> Ocean) -> Workspace {
+  folder = io.Folder.open_or_create(path)
+  lock = folder.lock(lock_wait) catch io.Error { reason: :busy, .. } { fail Problem.in_use }
+  is_new = not folder.exists(slot_name(0))
+  if is_new {
+    if not folder.list_names().all(name => is_clutter(name)) { fail Problem.not_ours }
+  } else {
+    saved = read_job(folder)
+    if saved != job { fail Problem.other_job(saved) }
+  }
+
+  // This comes before the save, because a half-written starting state counts as a snapshot too.
+  _ = file_changes.remove_temps(path)
+  if is_new {
+    folder.save_new(slot_name(0), sealed.encode(SavedOcean { job, state: make_start() }))
+  }
+
+  Workspace { job, folder, lock }
+}
+
+fn is_clutter(name: Str) -> Bool { name == "lost+found" or file_trees.is_unfinished(name) }
+
+fn read_job(folder: io.Folder) -> Job {
+  start = sealed.decode<SavedOcean>(folder.read(slot_name(0))) else fail Problem.damaged_start
+  start.job
+}
+
+// A file that can't be read may be fine, so only a missing one gives none.
+fn read_if_there(folder: io.Folder, name: Str) -> List<u8>? {
+  folder.read(name) catch io.Error { reason: :missing, .. } { none }
+}
+
+// Returns none if the snapshot is missing, damaged or another job's.
+pub fn Workspace.load(self, slot: Int) -> Ocean? {
+  saved = try sealed.decode<SavedOcean>(try read_if_there(@folder, slot_name(slot)))
+  if saved.job != @job or saved.state.grid != @job.grid { return none }
+  saved.state
+}
+
+// Writes into an empty slot. It doesn't sync, since a snapshot that a power cut spoils is
+// recomputed, and most are discarded before the kernel would have written them out.
+pub fn Workspace.store(self, slot: Int, state: Ocean) {
+  proved require 0 < slot < @job.snapshots
+
+  file = @folder.create_new(slot_name(slot), replacing: none)
+  file.add(sealed.encode(SavedOcean { job: @job, state }))
+  file.close()
+}
+
+pub fn Workspace.discard(self, slot: Int) {
+  proved require slot > 0
+
+  @folder.remove(slot_name(slot), durable: false)
+}
+
+// Lists the slots after the starting state's that have a file, in order.
+pub fn Workspace.later_slots(self) -> List<LaterSlot> {
+  @folder.list_names().filter_map(name => later_slot_named(name)).sorted()
+}
+
+pub type LaterSlot = Int where it > 0
+
+fn later_slot_named(name: Str) -> LaterSlot? {
+  slot = try (try name.strip_prefix(snapshot_prefix)).to_int()
+  if slot_name(slot) == name { LaterSlot.of(slot) } else { none }
+}
+
+// Returns none if no step has been consumed yet.
+pub fn Workspace.load_trace(self) -> Trace? {
+  file = try read_if_there(@folder, trace_name)
+  saved = sealed.decode<SavedTrace>(file) else fail Problem.damaged_trace
+  if saved.job != @job { fail Problem.damaged_trace }
+  saved.trace
+}
+
+// This is the moment that a step is consumed: the drifters and the count of remaining steps are
+// replaced together, and have reached the disk when it returns.
+pub fn Workspace.save_trace(self, trace: Trace) {
+  @folder.save(trace_name, sealed.encode(SavedTrace { job: @job, trace }))
+}

@@ -1,0 +1,80 @@
+import system { FakeDisk }
+import ./chart { Point }
+
+with Fs, Disk, FileInfo, FileControl = FakeDisk.new()
+
+fn job_with(seed: u64) -> Job {
+  Job {
+    found: Point { x: 700.0, y: 400.0 },
+    steps: 9,
+    snapshots: 12,
+    grid: :coarse,
+    drifters: 3,
+    seed,
+  }
+}
+
+fn state_at(step: u8) -> Ocean {
+  model = ocean.Model(:coarse)
+  var state = model.start(1)
+  state.advance_to(model, step)
+  state
+}
+
+fn open_job(path: Path, seed: u64) -> Workspace {
+  Workspace.open(path, job_with(seed), () => state_at(0))
+}
+
+test "snapshots and the trace are there for the next run" {
+  first = open_job("sea", 1)
+  expect first.load_trace() is none
+  for slot in [10, 2, 1] { first.store(slot, state_at(u8(slot))) }
+  first.discard(1)
+  traced = Trace(Point { x: 700.0, y: 400.0 }, 3, 9, 1)
+  first.save_trace(traced)
+  _ = take first
+
+  second = Workspace.open("sea", job_with(1), () => panic("the starting state is made only once"))
+  expect second.later_slots() == [2, 10]
+  expect second.load(0) == state_at(0) and second.load(2) == state_at(2)
+  expect second.load(1) is none
+  expect second.load_trace() == traced
+}
+
+test "only a slot's own name is taken for a snapshot" {
+  workspace = open_job("sea", 1)
+  for name in ["snapshot-01", "snapshot--1", "snapshot-+1", "snapshot-1.bak", "snapshot-"] {
+    io.save("sea/{name}", "mine")
+  }
+
+  expect workspace.later_slots() == []
+}
+
+test "another job's files aren't used" {
+  ours = open_job("ours", 1)
+  theirs = open_job("theirs", 2)
+  theirs.store(1, state_at(1))
+  theirs.save_trace(Trace(Point { x: 700.0, y: 400.0 }, 3, 9, 2))
+  for name in ["snapshot-1", "trace"] { io.copy_file("theirs/{name}", "ours/{name}") }
+  expect ours.load(1) is none
+  expect ours.load_trace() fails Problem.damaged_trace
+}
+
+test "a folder is refused while it's in use, or if it isn't this job's" {
+  first = open_job("sea", 1)
+  expect open_job("sea", 1) fails Problem.in_use
+  _ = take first
+  expect open_job("sea", 2) fails Problem.other_job(_)
+
+  io.make_folders("home")
+  io.save("home/trace", "mine")
+  expect open_job("home", 1) fails Problem.not_ours
+  expect io.list_names("home") == ["trace"]
+}
+
+test "a damaged starting state is reported, and left alone" {
+  _ = open_job("sea", 1)
+  io.save("sea/snapshot-0", "oops")
+  expect open_job("sea", 1) fails Problem.damaged_start
+  expect io.read_text("sea/snapshot-0") == "oops"
+}

@@ -1,4 +1,5 @@
 // Carries out the plan: recomputes each state from the latest snapshot, and hands it to the trace.
+import ./binomial { Step }
 import ./ocean { Model, Ocean }
 import ./plan { Plan }
 import ./trace { Trace }
@@ -8,13 +9,17 @@ import ./workspace { Problem, Workspace }
 pub fn run(folder: Workspace, model: Model, is_verbose: Bool) -> Trace {
   job = folder.job
   var traced = folder.load_trace() else Trace(job.found, job.drifters, job.steps, job.seed)
-  var schedule = Plan(job.snapshots, traced.remaining)
-  for slot in folder.later_slots() { folder.discard(slot) }
-
-  var forward_steps = 0
+  var schedule = plan_from_survivors(folder, traced.remaining), forward_steps = 0
   while schedule.remaining > 0 {
-    var state = folder.load(schedule.latest().slot) else fail Problem.damaged_start
-    forward_steps += schedule.remaining - 1 - state.step
+    latest = schedule.latest()
+    var state = load_expected(folder, latest) else {
+      if latest.slot == 0 { fail Problem.damaged_start }
+      Log.line("the snapshot of step {latest.step} has been lost")
+      folder.discard(latest.slot)
+      schedule = plan_from_survivors(folder, traced.remaining)
+      continue
+    }
+
     while schedule.next_snapshot() is some(snapshot) {
       state.advance_to(model, snapshot.step)
       folder.store(snapshot.slot, state)
@@ -24,6 +29,7 @@ pub fn run(folder: Workspace, model: Model, is_verbose: Bool) -> Trace {
     }
 
     state.advance_to(model, schedule.remaining - 1)
+    forward_steps += state.step - latest.step
     traced.consume(state)
     folder.save_trace(traced)
     if is_verbose { Log.line("consumed step {state.step}") }
@@ -34,4 +40,28 @@ pub fn run(folder: Workspace, model: Model, is_verbose: Bool) -> Trace {
 
   Log.line("finished; forward steps in this run: {forward_steps}")
   traced
+}
+
+fn load_expected(folder: Workspace, expected: plan.Snapshot) -> Ocean? {
+  state = try folder.load(expected.slot)
+  if state.step == expected.step { state } else { none }
+}
+
+// Keeps the snapshots that are whole and still of use, and closes the gaps between their slots.
+// Afterward the folder has just the snapshots that the plan does.
+fn plan_from_survivors(folder: Workspace, remaining: Step) -> Plan {
+  var schedule = Plan(folder.job.snapshots, remaining)
+  for found in folder.later_slots() {
+    if folder.load(found) is some(state) and schedule.adopt(state.step) is some(slot) {
+      if slot != found { folder.move_down(found, slot) }
+    } else {
+      Log.line("discarding slot {found}, which is damaged or no longer needed")
+      folder.discard(found)
+    }
+  }
+
+  Log.line(
+    "steps to trace: {remaining}; snapshots at {schedule.kept}; forward steps needed: {schedule.forward_steps()}"
+  )
+  schedule
 }

@@ -86,6 +86,12 @@ pub fn Workspace.discard(self, slot: Int) {
   @folder.remove(slot_name(slot), durable: false)
 }
 
+pub fn Workspace.move_down(self, from: Int, to: Int) {
+  proved require from > 0 and 0 < to < @job.snapshots
+
+  @folder.rename(slot_name(from), slot_name(to), durable: false)
+}
+
 // Lists the slots after the starting state's that have a file, in order.
 pub fn Workspace.later_slots(self) -> List<LaterSlot> {
   @folder.list_names().filter_map(name => later_slot_named(name)).sorted()

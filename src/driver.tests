@@ -1,0 +1,98 @@
+// These tests watch the disk after every operation, while the driver is killed and restarted.
+import io
+import sim
+import system { FakeDisk }
+import ./chart { Point }
+import ./job { Job }
+
+with Fs, Disk, FileInfo, FileControl = FakeDisk.new(), Log = system.FakeLog.new()
+
+fn small_job(steps: binomial.StepCount, snapshots: binomial.SlotCount) -> Job {
+  Job { found: Point { x: 300.0, y: 480.0 }, steps, snapshots, grid: :coarse, drifters: 3, seed: 7 }
+}
+
+fn open_job(path: Path, job: Job) -> Workspace {
+  Workspace.open(path, job, () => Model(job.grid).start(job.seed))
+}
+
+fn run_job(path: Path, job: Job) -> Trace { run(open_job(path, job), Model(job.grid), true) }
+
+// Any file that isn't the trace or a draft of it counts, whatever its name.
+fn snapshots_on_disk() -> Int {
+  Fs.files.count((path, _) => path.starts_with("sea/") and not path.contains("trace"))
+}
+
+test "whatever fails, there are never too many snapshots" {
+  job = small_job(6, each(1, 3))
+  always(
+    () => snapshots_on_disk() <= job.snapshots,
+    () => {
+      simulate(() => sim.with_crashes(() => {
+        _ = run_job("sea", job) catch io.Error(_) { return }
+      }))
+
+      expect run_job("sea", job) == run_job("unbroken", job)
+    },
+  )
+}
+
+test "whatever fails, the starting state stays as it is" {
+  job = small_job(5, 2)
+  _ = open_job("sea", job)
+  start = io.read("sea/snapshot-0")
+  always(
+    () => Fs.files.get("sea/snapshot-0") == start,
+    () => {
+      simulate(() => sim.with_crashes(() => {
+        _ = run_job("sea", job) catch io.Error(_) { return }
+      }))
+
+      expect run_job("sea", job).remaining == 0
+    },
+  )
+}
+
+// What may be in a slot when a run begins.
+type Survivor = missing | torn | of_step(SmallStep)
+type SmallStep = Int where 0 <= it <= 9
+
+test "any survivors lead to the same trace" (survivors: [Survivor; 3]) {
+  job = small_job(8, 4)
+  folder = open_job("sea", job)
+  model = Model(job.grid)
+  for index, survivor in survivors {
+    match survivor {
+      :missing => {}
+      :torn => io.save("sea/snapshot-{index + 1}", io.read("sea/snapshot-0")[..100])
+      :of_step(step) => {
+        var state = model.start(job.seed)
+        state.advance_to(model, step)
+        folder.store(index + 1, state)
+      }
+    }
+  }
+
+  expect always(() => snapshots_on_disk() <= 4, () => run(folder, model, false))
+    == run_job("unbroken", job)
+  expect io.list_names("sea") == ["snapshot-0", "trace"]
+}
+
+test "a survivor above a gap moves down, and is used" {
+  job = small_job(8, 4)
+  folder = open_job("sea", job)
+  model = Model(job.grid)
+  var state = model.start(job.seed)
+  state.advance_to(model, 6)
+  folder.store(3, state)
+  expect plan_from_survivors(folder, 8).kept == [0, 6]
+  expect folder.later_slots() == [1] and folder.load(1) == state
+}
+
+test "a snapshot that can't be read is reported, and kept" {
+  job = small_job(8, 4)
+  _ = open_job("sea", job)
+  io.save("sea/snapshot-1", "maybe fine")
+  Fs.denied = ["sea/snapshot-1"]
+  expect run_job("sea", job) fails io.Error { reason: :denied, .. }
+  expect Fs.files.has("sea/snapshot-1")
+}

@@ -38,6 +38,7 @@ pub fn run(folder: Workspace, model: Model, is_verbose: Bool) -> Trace {
     if schedule.finish_step() is some(slot) { folder.discard(slot) }
   }
 
+  folder.sync()
   Log.line("finished; forward steps in this run: {forward_steps}")
   traced
 }

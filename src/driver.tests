@@ -17,6 +17,16 @@ fn open_job(path: Path, job: Job) -> Workspace {
 
 fn run_job(path: Path, job: Job) -> Trace { run(open_job(path, job), Model(job.grid), true) }
 
+fn run_with_faults(job: Job) {
+  simulate(() => sim.with_crashes(() => {
+    _ = run_job("sea", job) catch e {
+      // A disk that says it's busy while the folder is being locked looks like another run.
+      expect e is io.Error(_) | Problem(:in_use)
+      return
+    }
+  }))
+}
+
 // Any file that isn't the trace or a draft of it counts, whatever its name.
 fn snapshots_on_disk() -> Int {
   Fs.files.count((path, _) => path.starts_with("sea/") and not path.contains("trace"))
@@ -27,9 +37,7 @@ test "whatever fails, there are never too many snapshots" {
   always(
     () => snapshots_on_disk() <= job.snapshots,
     () => {
-      simulate(() => sim.with_crashes(() => {
-        _ = run_job("sea", job) catch io.Error(_) { return }
-      }))
+      run_with_faults(job)
 
       expect run_job("sea", job) == run_job("unbroken", job)
     },
@@ -43,9 +51,7 @@ test "whatever fails, the starting state stays as it is" {
   always(
     () => Fs.files.get("sea/snapshot-0") == start,
     () => {
-      simulate(() => sim.with_crashes(() => {
-        _ = run_job("sea", job) catch io.Error(_) { return }
-      }))
+      run_with_faults(job)
 
       expect run_job("sea", job).remaining == 0
     },

@@ -1,5 +1,6 @@
 // These tests run the real main on a simulated machine.
-import server/scenarios { CommandResult, main_host, run_command, write_file }
+import unix
+import server/scenarios { CommandResult, main_host, run_command, start_command, write_file }
 import ./trace { Trace }
 
 fn with_tool(scene: fn()) { scenarios.run(main, autostart: false, scene) }
@@ -115,4 +116,89 @@ test "each refusal says what to do" with scenarios {
     expect run_command(command)
       == refusal(1, "the starting state is damaged or from another version; use a new folder")
   })
+}
+
+// A run that's stopped between saving a step and logging it leaves a gap, so the log can show only
+// that no step is repeated or out of order. The final trace shows that none was left out.
+fn expect_each_step_at_most_once(log: Str) {
+  steps = consumed_steps(log)
+  for index in 1..steps.size { expect steps[index] < steps[index - 1] }
+}
+
+test "a kill, a power cut or a bad disk at any point changes nothing in the end" with scenarios {
+  set_time_limit(120s)
+  job = small_job(6, 3)
+  command = "{command_for(job)} -v"
+  with_tool(() => {
+    // The second run is there so that faults also fall on a run that's recovering.
+    log = simulate(() => run_command(command).stderr + run_command(command).stderr)
+    expect file_names().count(name => not name.contains("trace")) <= job.snapshots
+    last = run_command(command)
+    expect_right_answer(job, last)
+    expect_each_step_at_most_once(log + last.stderr)
+  })
+}
+
+// Starts a run on a slow disk, and returns once it has consumed this step.
+fn start_and_reach(job: Job, step: Int) -> scenarios.HostProcess {
+  scenarios.set_disk_fault(:slow(10ms))
+  process = start_command("{command_for(job)} -v")
+  while not consumed_steps(process.stderr()).has(step) { scenarios.wait(1ms) }
+  process
+}
+
+test "a run that's killed after every step still finishes, with no step wasted" with scenarios {
+  job = small_job(8, 3)
+  signal = each(unix.SignalKind.kill, :term, :int)
+  with_tool(() => {
+    var log = ""
+    for step in reverse 1..job.steps {
+      process = start_and_reach(job, step)
+      process.signal(signal)
+      expect process.wait_for_exit(1s) != 0
+      log += process.stderr()
+    }
+
+    last = run_command("{command_for(job)} -v")
+    expect_right_answer(job, last)
+    expect consumed_steps(log + last.stderr) == [7, 6, 5, 4, 3, 2, 1, 0]
+  })
+}
+
+test "a resumed run starts from the snapshots that it finds" with scenarios {
+  job = small_job(10, 3)
+  with_tool(() => {
+    // The whole job takes 15 forward steps, and reaching step 9 took 9 of them.
+    start_and_reach(job, 9).signal(:kill)
+    expect run_command(command_for(job)).stderr.lines() == [
+      "steps to trace: 9; snapshots at [0, 4, 7]; forward steps needed: 6",
+      "finished; forward steps in this run: 6",
+    ]
+  })
+}
+
+test "a snapshot that's lost in the middle of a run is recomputed" with scenarios {
+  job = small_job(10, 3)
+  with_tool(() => {
+    process = start_and_reach(job, 9)
+    if each(true, false) {
+      write_file("sea/snapshot-1", "oops")
+    } else {
+      scenarios.remove_file("sea/snapshot-1")
+    }
+
+    exit_code = process.wait_for_exit(1m) else panic("it finishes")
+    expect process.stderr().contains("the snapshot of step 4 has been lost")
+    expect consumed_steps(process.stderr()) == [9, 8, 7, 6, 5, 4, 3, 2, 1, 0]
+    expect_right_answer(job, CommandResult { exit_code, stdout: process.stdout() })
+  })
+}
+
+test "two runs in one folder act as if one ran after the other" with scenarios {
+  set_time_limit(120s)
+  first = command_for(small_job(3, 2))
+  second = command_for(small_job(each(3, 4), 2))
+  with_tool(() => scenarios.check_concurrent(first, second, busy: [
+    "another run is using the folder",
+  ]))
 }

@@ -92,6 +92,9 @@ pub fn Workspace.move_down(self, from: Int, to: Int) {
   @folder.rename(slot_name(from), slot_name(to), durable: false)
 }
 
+// Makes the discards so far survive a power cut. Saving the trace does that too.
+pub fn Workspace.sync(self) { @folder.sync() }
+
 // Lists the slots after the starting state's that have a file, in order.
 pub fn Workspace.later_slots(self) -> List<LaterSlot> {
   @folder.list_names().filter_map(name => later_slot_named(name)).sorted()

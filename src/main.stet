@@ -10,12 +10,13 @@ import ./driver
 import ./job { Job }
 import ./ocean { Grid, Model }
 import ./origins
+import ./picture
 import ./trace { DrifterCount }
 import ./workspace { Problem, Workspace }
 
 // Traces drifting debris back to its likely origins. Run the same command again to resume.
 data Options {
-  folder: cli.File,                 // where the snapshots and the trace are kept
+  folder: cli.File,                 // for the snapshots, the trace and the picture, origins.svg
   east: u16 = 620,                  // where the debris was found, in km from the chart's west edge
   north: u16 = 380,                 // and in km from its south edge
   steps: StepCount = 360,           // how far back to trace, in steps of six hours
@@ -55,6 +56,7 @@ fn run(options: Options) {
   model = Model(job.grid)
   folder = Workspace.open(options.folder.path(), job, () => model.start(job.seed))
   traced = driver.run(folder, model, options.verbose)
+  folder.save_picture(picture.svg(job, traced.drifters))
   io.write_stdout(origins.report(job, traced.drifters))
 }
 

@@ -43,7 +43,8 @@ fn expect_right_answer(job: Job, result: CommandResult) {
   expected = plain_trace(job)
   expect result.exit_code == 0
   expect result.stdout == origins.report(job, expected.drifters)
-  expect file_names() == ["snapshot-0", "trace"]
+  expect scenarios.read_file("sea/origins.svg") == picture.svg(job, expected.drifters)
+  expect file_names() == ["origins.svg", "snapshot-0", "trace"]
   saved = main_host().run_function(() => {
     Workspace.open("sea", job, () => panic("the starting state is there")).load_trace()
   })
@@ -132,7 +133,8 @@ test "a kill, a power cut or a bad disk at any point changes nothing in the end"
   with_tool(() => {
     // The second run is there so that faults also fall on a run that's recovering.
     log = simulate(() => run_command(command).stderr + run_command(command).stderr)
-    expect file_names().count(name => not name.contains("trace")) <= job.snapshots
+    others = file_names().count(name => name.contains("trace") or name.contains("origins.svg"))
+    expect file_names().size - others <= job.snapshots
     last = run_command(command)
     expect_right_answer(job, last)
     expect_each_step_at_most_once(log + last.stderr)

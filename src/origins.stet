@@ -97,7 +97,8 @@ fn likeliest_squares(drifters: [Point]) -> Text {
 }
 
 pub fn title(job: Job) -> Text {
-  "Where the debris found at {job.found.x} km east, {job.found.y} km north was {job.days()} days earlier"
+  days = if job.days() == 1.0 { "1 day" } else { "{job.days()} days" }
+  "Where the debris found at {job.found.x} km east, {job.found.y} km north was {days} earlier"
 }
 
 // Returns the map as text for a terminal.

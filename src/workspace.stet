@@ -13,6 +13,7 @@ import ./trace { Trace }
 
 const snapshot_prefix = "snapshot-"
 const trace_name = "trace"
+const picture_name = "origins.svg"
 
 // A run that has just been killed may take a moment to let go of the folder.
 const lock_wait = 2s
@@ -120,3 +121,5 @@ pub fn Workspace.load_trace(self) -> Trace? {
 pub fn Workspace.save_trace(self, trace: Trace) {
   @folder.save(trace_name, sealed.encode(SavedTrace { job: @job, trace }))
 }
+
+pub fn Workspace.save_picture(self, svg: Str) { @folder.save(picture_name, svg) }

@@ -5,6 +5,7 @@ set -eu
 "$PROGRAM" few > few.txt
 "$PROGRAM" many --snapshots 360 > many.txt
 cmp few.txt many.txt
+cmp few/origins.svg many/origins.svg
 grep -q '^The likeliest 80 km squares:$' few.txt
 
 # The lock is an ordinary flock on the folder.

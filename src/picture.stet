@@ -1,0 +1,99 @@
+// Draws the map of likely origins as an SVG picture, at one unit to the kilometer.
+import markup
+import ./chart { Point, height_km, width_km }
+import ./job { Job }
+import ./origins { Band, Tiles }
+
+const tile_km = 20
+const grid_line_km = 160
+
+table color(band: Band) -> Str {
+  :likeliest => "#ffe08a"
+  :likely    => "#f2994a"
+  :possible  => "#a8506e"
+  :unlikely  => "#3b3f78"
+}
+
+// SVG's y runs down the page.
+fn down(north_km: F64) -> F64 { F64(height_km) - north_km }
+
+fn shaded_tiles(drifters: [Point]) -> List<Html> {
+  tiles = Tiles(tile_km, tile_km, drifters)
+  half = F64(tile_km / 2)
+  var shapes = List<Html>()
+  for tile, shade in tiles.bands() {
+    band = shade else continue
+    center = tiles.center(tile)
+    shapes.push("""
+      <rect x="{center.x - half}" y="{down(center.y + half)}" width="{tile_km}" height="{tile_km}" fill="{color(band)}"/>
+      """)
+  }
+
+  shapes
+}
+
+fn land_shape(land: chart.Land) -> Html {
+  """
+    <ellipse cx="{land.center.x}" cy="{down(land.center.y)}" rx="{land.radius_x}" ry="{land.radius_y}"/>
+    """
+}
+
+fn grid_lines() -> List<Html> {
+  var shapes = List<Html>()
+  for x in 0..=width_km by grid_line_km {
+    shapes.push("""
+      <line x1="{x}" y1="0" x2="{x}" y2="{height_km}" stroke="#fff" opacity="0.12"/>
+      <text x="{x}" y="{height_km + 28}" text-anchor="middle">{x}</text>
+      """)
+  }
+
+  for north in 0..=height_km by grid_line_km {
+    y = down(F64(north))
+    shapes.push("""
+      <line x1="0" y1="{y}" x2="{width_km}" y2="{y}" stroke="#fff" opacity="0.12"/>
+      <text x="-10" y="{y + 7.0}" text-anchor="end">{north}</text>
+      """)
+  }
+
+  shapes
+}
+
+fn legend_entry(band: Band) -> Html {
+  x = 260 + 130 * Int(band)
+  """
+    <rect x="{x}" y="{height_km + 52}" width="24" height="24" fill="{color(band)}"/>
+    <text x="{x + 34}" y="{height_km + 71}">{band.percent}%</text>
+    """
+}
+
+pub fn svg(job: Job, drifters: [Point]) -> Text {
+  (found_x, found_y) = (job.found.x, down(job.found.y))
+  page: Html = """
+    <svg xmlns="http://www.w3.org/2000/svg" viewBox="-70 -70 1560 1130" font-family="sans-serif" font-size="20" fill="#dfe7ef">
+    <rect x="-70" y="-70" width="1560" height="1130" fill="#0b1420"/>
+    <text x="0" y="-26" font-size="28">{origins.title(job)}</text>
+    <svg width="{width_km}" height="{height_km}">
+    <rect width="{width_km}" height="{height_km}" fill="#12304d"/>
+    <g shape-rendering="crispEdges">{shaded_tiles(drifters)}</g>
+    <g fill="#6f8267">{chart.lands.map(land => land_shape(land))}</g>
+    </svg>
+    {grid_lines()}
+    <circle cx="{found_x}" cy="{found_y}" r="10" fill="#fff" stroke="#0b1420" stroke-width="4"/>
+    <text x="{found_x}" y="{found_y - 20.0}" text-anchor="middle" stroke="#0b1420" stroke-width="5" paint-order="stroke">found</text>
+    <text x="0" y="{height_km + 71}">Chance that it was within</text>
+    {Band.all.map(band => legend_entry(band))}
+    <text x="{width_km}" y="{height_km + 71}" text-anchor="end">Distances are in km</text>
+    </svg>
+    """
+
+  page.xml()
+}
+
+test "a tile and the place of the find are drawn with north at the top" {
+  found = Point { x: 700.0, y: 900.0 }
+  job = Job { found, steps: 4, snapshots: 2, grid: :coarse, drifters: 1, seed: 1 }
+  picture = svg(job, [Point { x: 405.0, y: 25.0 }])
+  expect picture.contains(`<rect x="400" y="920" width="20" height="20" fill="#ffe08a"`)
+  expect picture.count(`width="20"`) == 1
+  expect picture.contains(`<circle cx="700" cy="60"`)
+}

@@ -1,0 +1,97 @@
+#!/usr/bin/env python3
+"""Kills the built program again and again, while inotify records every change to its folder."""
+import ctypes
+import os
+import random
+import re
+import struct
+import subprocess
+import time
+from pathlib import Path
+
+STEPS, SNAPSHOTS = 200, 4
+MODIFY, MOVED_FROM, MOVED_TO, CREATE, DELETE, OVERFLOW = 0x2, 0x40, 0x80, 0x100, 0x200, 0x4000
+
+
+def command(folder):
+    options = f"{folder} --steps {STEPS} --snapshots {SNAPSHOTS} --drifters 2000 --verbose"
+    return [os.environ["PROGRAM"], *options.split()]
+
+
+def watch(folder):
+    libc = ctypes.CDLL(None)
+    watcher = libc.inotify_init1(os.O_NONBLOCK)
+    wanted = MODIFY | MOVED_FROM | MOVED_TO | CREATE | DELETE
+    assert watcher >= 0 and libc.inotify_add_watch(watcher, folder.encode(), wanted) >= 0
+    return watcher
+
+
+def changes(watcher):
+    while True:
+        try:
+            data = os.read(watcher, 65536)
+        except BlockingIOError:
+            return
+        while data:
+            _, kind, _, size = struct.unpack_from("iIII", data)
+            assert kind != OVERFLOW
+            yield kind, data[16 : 16 + size].rstrip(b"\0").decode()
+            data = data[16 + size :]
+
+
+def run_with_kills(folder):
+    """Returns the map, the log of all the runs, and the number of kills."""
+    delays, log, kills = random.Random(1), "", 0
+    while True:
+        run = subprocess.Popen(
+            command(folder), stdout=subprocess.PIPE, stderr=subprocess.PIPE, bufsize=0
+        )
+
+        # Most runs get as far as consuming a step, so that even a slow machine finishes.
+        if kills % 4 != 0:
+            for line in run.stderr:
+                log += line.decode()
+                if line.startswith(b"consumed"):
+                    break
+        time.sleep(delays.uniform(0, 0.02))
+        run.kill()
+        output, rest = run.communicate()
+        log += rest.decode()
+        if run.returncode == 0:
+            return output, log, kills
+        assert run.returncode == -9, log
+        kills += 1
+        if "consumed step 0\n" in log or "steps to trace: 0;" in log:
+            last = subprocess.run(command(folder), check=True, capture_output=True)
+            return last.stdout, log + last.stderr.decode(), kills
+
+
+expected = subprocess.run(command("unbroken"), check=True, capture_output=True).stdout
+os.mkdir("killed")
+watcher = watch("killed")
+output, log, kills = run_with_kills("killed")
+
+assert kills >= 5, kills
+assert output == expected
+assert sorted(os.listdir("killed")) == ["origins.svg", "snapshot-0", "trace"]
+for name in os.listdir("killed"):
+    assert Path("killed", name).read_bytes() == Path("unbroken", name).read_bytes(), name
+
+consumed = [int(step) for step in re.findall(r"consumed step (\d+)\n", log)]
+assert consumed == sorted(set(consumed), reverse=True), consumed
+
+snapshots, most, trace_saves = set(), 0, 0
+for kind, name in changes(watcher):
+    assert not (name == "snapshot-0" and name in snapshots), "the starting state was touched"
+    trace_saves += name == "trace" and kind == MOVED_TO
+    if "trace" in name or "origins.svg" in name:
+        continue
+    if kind in (CREATE, MOVED_TO):
+        snapshots.add(name)
+    if kind in (DELETE, MOVED_FROM):
+        snapshots.remove(name)
+    most = max(most, len(snapshots))
+
+assert most == SNAPSHOTS, most
+assert trace_saves == STEPS, trace_saves
+print(f"the same map after {kills} kills")

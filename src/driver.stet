@@ -7,10 +7,37 @@ import ./workspace { Problem, Workspace }
 
 // Begins the job in this folder, or resumes it, and returns the finished trace.
 pub fn run(folder: Workspace, model: Model, is_verbose: Bool) -> Trace {
+  // The steps are consumed one by one, downward from where the saved trace had got to.
+  claim before Trace.consume(_, state) {
+    any Workspace.load_trace(_) returned saved {
+      state.step == (saved?.remaining else folder.job.steps) - 1 - Trace.consume.calls.size
+    }
+  }
+
+  // Each one is saved before the next, and none is left out.
+  claim before Trace.consume(_, _) { Workspace.save_trace.calls.size == Trace.consume.calls.size }
+  claim before Workspace.save_trace(_, trace) {
+    last Trace.consume(_, state) returned _ and trace.remaining == state.step
+  }
+
+  claim if succeeds {
+    result.remaining == 0
+      and Workspace.save_trace.calls.size == Trace.consume.calls.size
+      and any Workspace.load_trace(_) returned saved {
+        Trace.consume.calls.size == (saved?.remaining else folder.job.steps)
+      }
+  }
+
   job = folder.job
   var traced = folder.load_trace() else Trace(job.found, job.drifters, job.steps, job.seed)
   var schedule = plan_from_survivors(folder, traced.remaining), forward_steps = 0
   while schedule.remaining > 0 {
+    invariant schedule.slots == job.snapshots and schedule.remaining == traced.remaining
+    invariant Workspace.save_trace.calls.size == Trace.consume.calls.size
+    invariant any Workspace.load_trace(_) returned saved {
+      traced.remaining + Trace.consume.calls.size == (saved?.remaining else job.steps)
+    }
+
     latest = schedule.latest()
     var state = load_expected(folder, latest) else {
       if latest.slot == 0 { fail Problem.damaged_start }
@@ -51,6 +78,10 @@ fn load_expected(folder: Workspace, expected: plan.Snapshot) -> Ocean? {
 // Keeps the snapshots that are whole and still of use, and closes the gaps between their slots.
 // Afterward the folder has just the snapshots that the plan does.
 fn plan_from_survivors(folder: Workspace, remaining: Step) -> Plan {
+  claim if succeeds {
+    result.slots == folder.job.snapshots and result.remaining == remaining
+  }
+
   var schedule = Plan(folder.job.snapshots, remaining)
   for found in folder.later_slots() {
     if folder.load(found) is some(state) and schedule.adopt(state.step) is some(slot) {

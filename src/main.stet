@@ -2,6 +2,7 @@
 //
 // Reads the command line, runs the job, and turns each failure into a message and an exit code.
 import cli
+import file_changes
 import io
 import system
 import ./binomial { SlotCount, StepCount }
@@ -13,6 +14,37 @@ import ./origins
 import ./picture
 import ./trace { DrifterCount }
 import ./workspace { Problem, Workspace }
+
+// Nothing that removes, moves or overwrites a file is ever given the starting state's name.
+claim before io.Folder.remove(_, name, _) { name != workspace.start_name }
+
+claim before io.Folder.rename(_, from, to, _, _) {
+  from != workspace.start_name and to != workspace.start_name
+}
+
+claim before io.Folder.save(_, name, _, _, _) { name != workspace.start_name }
+
+// A snapshot's file can only come from the functions that are proved to stay within the slots.
+claim before io.Folder.save_new(_, name, _, _, _) { name == workspace.start_name }
+claim never uses io.Folder.create_new except [Workspace.store]
+claim never uses io.Folder.rename except [Workspace.move_down]
+claim never uses io.Folder.save except [Workspace.save_trace, Workspace.save_picture]
+
+// There's no other way to change the disk.
+claim never uses files except [
+  files.read,
+  io.Folder.open_or_create,
+  io.Folder.lock,
+  io.Folder.save,
+  io.Folder.save_new,
+  io.Folder.create_new,
+  io.File.add,
+  io.File.close,
+  io.Folder.rename,
+  io.Folder.remove,
+  io.Folder.sync,
+  file_changes.remove_temps,
+]
 
 // Traces drifting debris back to its likely origins. Run the same command again to resume.
 data Options {

@@ -34,6 +34,13 @@ pub fn Plan.adopt(edit self, step: Step) -> Int? {
 // Chooses the next snapshot to take on the way from the latest one to the step that's due. Returns
 // none when the rest of the way needs no more.
 pub fn Plan.next_snapshot(edit self) -> Snapshot? {
+  claim @slots == old @slots and @remaining == old @remaining
+  claim if result is some(snapshot) {
+    snapshot.slot == old @kept.size and @kept == old @kept + [snapshot.step]
+  } else {
+    @kept == old @kept
+  }
+
   latest = @latest()
   length = @remaining - latest.step
   if length < 2 { return none }

@@ -19,7 +19,8 @@ pub type Trace {
   pub readonly remaining: Step,  // The steps from this one on have been consumed.
   pub readonly drifters: List<Point>,
   seed: u64,
-} where drifters.all(drifter => chart.is_sea(drifter))
+}
+  claim every drifter in @drifters { chart.is_sea(drifter) }
 
 pub Trace is Bytes
 
@@ -31,7 +32,7 @@ pub fn Trace.new(found: Point, count: DrifterCount, steps: StepCount, seed: u64)
 
 // Carries the drifters from the end of the ocean's time step back to its start.
 pub fn Trace.consume(edit self, state: Ocean) {
-  require state.step == @remaining - 1
+  proved require state.step == @remaining - 1
   claim @remaining == state.step
   claim @drifters.size == old @drifters.size
 
@@ -43,6 +44,8 @@ pub fn Trace.consume(edit self, state: Ocean) {
 
 // A move that would leave the sea isn't made.
 fn drift_back(state: Ocean, from: Point, edit rng: random.Rng) -> Point {
+  claim if chart.is_sea(from) { chart.is_sea(result) }
+
   var place = from
   for _ in 0..moves_per_step {
     halfway = upstream(place, state.current_at(place), move_seconds / 2.0)

@@ -12,6 +12,7 @@ import ./sealed
 import ./trace { Trace }
 
 const snapshot_prefix = "snapshot-"
+pub const start_name = "snapshot-0"
 const trace_name = "trace"
 const picture_name = "origins.svg"
 
@@ -31,11 +32,13 @@ pub type Workspace { pub readonly job: Job, folder: io.Folder, lock: io.Lock }
 
 fn slot_name(slot: Int) -> Text { "{snapshot_prefix}{slot}" }
 
+expect slot_name(0) == start_name
+
 // Takes the folder for this run alone, and saves the starting state there if the job is new.
 pub fn Workspace.open(path: Path, job: Job, make_start: fn() -> Ocean) -> Workspace {
   folder = io.Folder.open_or_create(path)
   lock = folder.lock(lock_wait) catch io.Error { reason: :busy, .. } { fail Problem.in_use }
-  is_new = not folder.exists(slot_name(0))
+  is_new = not folder.exists(start_name)
   if is_new {
     if not folder.list_names().all(name => is_clutter(name)) { fail Problem.not_ours }
   } else {
@@ -46,7 +49,7 @@ pub fn Workspace.open(path: Path, job: Job, make_start: fn() -> Ocean) -> Worksp
   // This comes before the save, because a half-written starting state counts as a snapshot too.
   _ = file_changes.remove_temps(path)
   if is_new {
-    folder.save_new(slot_name(0), sealed.encode(SavedOcean { job, state: make_start() }))
+    folder.save_new(start_name, sealed.encode(SavedOcean { job, state: make_start() }))
   }
 
   Workspace { job, folder, lock }
@@ -55,7 +58,7 @@ pub fn Workspace.open(path: Path, job: Job, make_start: fn() -> Ocean) -> Worksp
 fn is_clutter(name: Str) -> Bool { name == "lost+found" or file_trees.is_unfinished(name) }
 
 fn read_job(folder: io.Folder) -> Job {
-  start = sealed.decode<SavedOcean>(folder.read(slot_name(0))) else fail Problem.damaged_start
+  start = sealed.decode<SavedOcean>(folder.read(start_name)) else fail Problem.damaged_start
   start.job
 }
 
@@ -75,6 +78,7 @@ pub fn Workspace.load(self, slot: Int) -> Ocean? {
 // recomputed, and most are discarded before the kernel would have written them out.
 pub fn Workspace.store(self, slot: Int, state: Ocean) {
   proved require 0 < slot < @job.snapshots
+  claim before io.Folder.create_new(_, name, _, _, _) { name == slot_name(slot) }
 
   file = @folder.create_new(slot_name(slot), replacing: none)
   file.add(sealed.encode(SavedOcean { job: @job, state }))
@@ -89,6 +93,7 @@ pub fn Workspace.discard(self, slot: Int) {
 
 pub fn Workspace.move_down(self, from: Int, to: Int) {
   proved require from > 0 and 0 < to < @job.snapshots
+  claim before io.Folder.rename(_, _, name, _, _) { name == slot_name(to) }
 
   @folder.rename(slot_name(from), slot_name(to), durable: false)
 }

@@ -14,11 +14,12 @@ import ./chart { Point }
 
 pub const step_seconds = 6 * 3600
 
-// Smaller cells need shorter substeps to stay stable, and less viscosity (m²/s).
+// To stay stable, smaller cells need shorter substeps, and the viscosity (m²/s) has to exceed half
+// the substep's seconds times the square of the top speed. The wind drives up to 0.8 m/s.
 pub table Grid | cell_km: Int | substeps: Int | viscosity: F64 {
   coarse       | 60           | 6             | 3000.0
-  medium       | 15           | 24            | 300.0
-  fine         | 10           | 48            | 170.0
+  medium       | 15           | 24            | 400.0
+  fine         | 10           | 48            | 300.0
 }
 
 const depth = 500.0             // of the moving layer, in m
@@ -26,7 +27,7 @@ const reduced_gravity = 0.02    // m/s²
 const middle_coriolis = 7.0e-5  // 1/s
 const coriolis_per_km = 2.0e-8
 const drag = 2.0e-8            // 1/s
-const peak_wind_push = 1.2e-7  // m/s²
+const peak_wind_push = 8.0e-8  // m/s²
 const steps_per_wind_cycle = 360
 
 fn Grid.columns(self) -> Int { chart.width_km / @cell_km + 2 }
@@ -139,6 +140,8 @@ pub fn Ocean.advance_to(edit self, model: Model, target: Step) {
     }
   }
 
+  // Drifters would just stand still in such a sea, and give a wrong map.
+  if not @water.height.sum().is_finite() { panic("the model has become unstable") }
   @step = target
 }
 

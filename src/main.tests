@@ -1,5 +1,7 @@
 // These tests run the real main on a simulated machine.
+import bytes
 import unix
+import xxh
 import server/scenarios { CommandResult, main_host, run_command, start_command, write_file }
 import ./trace { Trace }
 
@@ -203,4 +205,10 @@ test "two runs in one folder act as if one ran after the other" with scenarios {
   with_tool(() => scenarios.check_concurrent(first, second, busy: [
     "another run is using the folder",
   ]))
+}
+
+// If this fails, earlier builds' folders can't be resumed. Raise the version in src/sealed.stet.
+test "the arithmetic is the same as when this version's files were first saved" {
+  places = plain_trace(small_job(4, 1)).drifters.map(drifter => (drifter.x, drifter.y))
+  expect xxh.xxh64(bytes.encode(places)) == 18243799394036815661
 }

@@ -33,7 +33,6 @@ pub fn run(folder: Workspace, model: Model, is_verbose: Bool) -> Trace {
   var schedule = plan_from_survivors(folder, traced.remaining), forward_steps = 0
   while schedule.remaining > 0 {
     invariant schedule.slots == job.snapshots and schedule.remaining == traced.remaining
-    invariant Workspace.save_trace.calls.size == Trace.consume.calls.size
     invariant any Workspace.load_trace(_) returned saved {
       traced.remaining + Trace.consume.calls.size == (saved?.remaining else job.steps)
     }

@@ -15,3 +15,20 @@ SPEC.md is a short brief. These are the readings that were chosen.
 5. A run carries on from what survived, and repeats no more calculation than the binomial schedule
    needs.
 6. A damaged file, or one from another job, never gets into my map.
+
+## Other rules
+- Step k runs from state k to state k + 1, and the trace crosses it with state k's currents.
+- A folder belongs to one job. Other options, even another number of snapshots, are refused with a
+  message that gives the original ones.
+- A new job needs a folder that's missing or empty.
+- A snapshot that's damaged, missing or another job's is dropped and recomputed, even in mid-run. One
+  that the disk fails to read stops the run, and is kept.
+- A damaged starting state or trace stops the run, and is left as it is. Removing `trace` starts the
+  backward trace over.
+- Files from a version with other arithmetic count as damaged.
+- A finished job keeps its starting state and its trace, and running it again gives the map again.
+- A second run waits two seconds for the folder before it gives up.
+- Ctrl-C and SIGTERM act as a kill does.
+- A drifter stays put for any move that would take it out of the sea. Nothing washes ashore.
+- A job has at most a billion steps, so that its cost fits in 64 bits, and ten million drifters,
+  which take about 330 MB of memory.

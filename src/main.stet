@@ -43,6 +43,7 @@ claim never uses files except [
   io.Folder.rename,
   io.Folder.remove,
   io.Folder.sync,
+  io.sync_parent,
   file_changes.remove_temps,
 ]
 

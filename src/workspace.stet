@@ -52,6 +52,9 @@ pub fn Workspace.open(path: Path, job: Job, make_start: fn() -> Ocean) -> Worksp
     folder.save_new(start_name, sealed.encode(SavedOcean { job, state: make_start() }))
   }
 
+  // An earlier run may have been killed before it synced what this one is about to build on.
+  folder.sync()
+  io.sync_parent(path)
   Workspace { job, folder, lock }
 }
 

@@ -78,3 +78,15 @@ test "a damaged starting state is reported, and left alone" {
   expect open_job("sea", 1) fails Problem.damaged_start
   expect io.read_text("sea/snapshot-0") == "oops"
 }
+
+test "a starting state that a killed run left unsynced is made to last" {
+  io.make_folders("sea", durable: each(true, false))
+  draft = io.create_new("sea/draft", replacing: none)
+  draft.add(sealed.encode(SavedOcean { job: job_with(1), state: state_at(0) }))
+  draft.sync()
+  io.rename("sea/draft", "sea/snapshot-0", durable: false)
+
+  _ = open_job("sea", 1)
+  Disk.restart(each(0..10))
+  expect io.exists("sea/snapshot-0")
+}

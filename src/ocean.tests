@@ -1,3 +1,5 @@
+import xxh
+
 fn run_to(model: Model, seed: u64, step: Step) -> Ocean {
   var ocean = model.start(seed)
   ocean.advance_to(model, step)
@@ -54,4 +56,21 @@ test "a current is read from the right place, up to the corners of the chart" {
 
   current = Ocean { grid, step: 0, water }.current_at(point)
   expect (current.east - point.y).abs() < 1.0e-9 and (current.north - point.x).abs() < 1.0e-9
+}
+
+// A hash of every bit of the state, two steps on from a start that's been moved to this step.
+fn fingerprint(grid: Grid, step: Step) -> u64 {
+  model = Model(grid)
+  var ocean = Ocean { ..model.start(0xfedc_ba98_7654_3210), step }
+  ocean.advance_to(model, step + 2)
+  xxh.xxh64(bytes.encode(ocean))
+}
+
+// If this fails, earlier builds' folders can't be resumed. Raise the version in src/sealed.stet.
+test fingerprint {
+  :coarse, 0           => 9853534084086316527
+  :coarse, 359         => 13046777099516050706
+  :coarse, 999_999_998 => 9541018029310211160
+  :medium, 0           => 16831213180709018468
+  :fine, 0             => 15955112730545739762
 }

@@ -1,0 +1,21 @@
+#!/bin/sh
+# Runs a job on each grid, and compares its finished trace with the one that version 1 first wrote.
+# The trace depends on every step of the model, and on every move of the drifters.
+#
+# If this fails, earlier builds' folders can't be resumed. Raise the version in src/sealed.stet.
+set -eu
+
+# Over two cycles of the wind, with a seed that needs all 64 bits.
+"$PROGRAM" coarse --grid coarse --steps 800 --snapshots 12 --drifters 200 \
+  --seed 18364758544493064720 > /dev/null
+
+# These start beside an island and beside the chart's edge, so that some moves are refused.
+"$PROGRAM" medium --grid medium --steps 400 --snapshots 30 --drifters 200 \
+  --east 560 --north 639 > /dev/null
+"$PROGRAM" fine --grid fine --steps 60 --drifters 200 --east 1 --north 480 > /dev/null
+
+sha256sum --check --quiet <<END
+02360166fe25c1be2e7d380329836c67507b10afd55105a6cbc416e59a1f08bc  coarse/trace
+e69adcf208b0277f7f169bf073ceaa859fa77f30fba2fad5f4bbeae2af9ba10e  medium/trace
+0148356cfda34093a3520ad7ccfebd65eac2337ee36a8fd340614b081d9086b8  fine/trace
+END

@@ -198,6 +198,40 @@ test "a snapshot that's lost in the middle of a run is recomputed" with scenario
   })
 }
 
+// Leaves the file whole, with the same value and a right checksum, as version 0 would have saved
+// it.
+fn make_older(path: Str) {
+  file = scenarios.read_file_bytes(path) else panic("the file is there")
+  (_, some(rest)) = file.cut('\n') else panic("it has a header")
+  var older = concat(["backdrift 0\n", rest[..rest.size - 8]])
+  older.put_le64(xxh.xxh64(older))
+  write_file(path, older)
+}
+
+test "another version's starting state or trace stops the run, and is kept" with scenarios {
+  command = command_for(small_job(2, 2))
+  path = each("sea/snapshot-0", "sea/trace")
+  with_tool(() => {
+    _ = run_command(command)
+    make_older(path)
+    older = scenarios.read_file_bytes(path)
+    result = run_command(command)
+    expect result.exit_code == 1 and result.stdout == "" and result.stderr.contains("is damaged")
+    expect scenarios.read_file_bytes(path) == older
+  })
+}
+
+test "another version's snapshot is recomputed" with scenarios {
+  job = small_job(10, 3)
+  with_tool(() => {
+    start_and_reach(job, 9).signal(:kill)
+    make_older("sea/snapshot-1")
+    result = run_command(command_for(job))
+    expect result.stderr.contains("snapshots at [0, 7];")
+    expect_right_answer(job, result)
+  })
+}
+
 test "two runs in one folder act as if one ran after the other" with scenarios {
   set_time_limit(120s)
   first = command_for(small_job(3, 2))

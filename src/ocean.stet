@@ -55,6 +55,7 @@ data Water { east: List<F64>, north: List<F64>, height: List<F64> }
 // What a grid's calculation needs of the chart. Each list has a 1 where water can flow, or else
 // a 0.
 pub type Model { pub readonly grid: Grid, west_sides: List<F64>, south_sides: List<F64> }
+  where west_sides.size == grid.cells() and south_sides.size == grid.cells()
 
 pub fn Model.new(grid: Grid) -> Model {
   Model {
@@ -125,24 +126,58 @@ fn wind_push(step: Step, y: F64) -> F64 {
   -peak_wind_push * (tau * (y / F64(chart.height_km) - swing)).cos()
 }
 
+// The state that one unbroken run from the start has at this step, or none if that run would panic.
+pub spec fn Model.state_at(self, seed: u64, step: Step) -> Ocean? {
+  if step == 0 { @try_start(seed) } else { @try_step(try @state_at(seed, step - 1)) }
+}
+
+// A recursive spec can only call code that may panic through a function with an optional result.
+fn Model.try_start(self, seed: u64) -> Ocean? { @start(seed) }
+fn Model.try_step(self, state: Ocean) -> Ocean? { @state_after(state) }
+
 // Runs the model forward until it's at the start of the target step.
 pub fn Ocean.advance_to(edit self, model: Model, target: Step) {
   require model.grid == @grid and @step <= target
   claim @step == target and @grid == old @grid
 
-  var spin = List.filled(@grid.cells(), 0.0), head = List.filled(@grid.cells(), 0.0)
-  for step in @step..target {
-    winds =
-      List.filled_by(@grid.rows(), row => wind_push(step, (F64(row) - 0.5) * F64(@grid.cell_km)))
-    for _ in 0..@grid.substeps {
-      settle_heights(@grid, edit @water, edit spin, edit head)
-      push_currents(model, winds, spin, head, edit @water)
+  // Where a stretch begins and ends changes no bit of the water.
+  claim every seed: u64 {
+    if identical(some(old self), model.state_at(seed, old @step)) {
+      identical(some(self), model.state_at(seed, target))
     }
+  }
+
+  while @step < target {
+    invariant @step <= target and @grid == old @grid
+    invariant every seed: u64 {
+      if identical(some(old self), model.state_at(seed, old @step)) {
+        identical(some(self), model.state_at(seed, @step))
+      }
+    }
+
+    self = model.state_after(self)
   }
 
   // Drifters would just stand still in such a sea, and give a wrong map.
   if not @water.height.sum().is_finite() { panic("the model has become unstable") }
-  @step = target
+}
+
+// Calculates one time step. Even its scratch space is new, so that nothing carries over from the
+// earlier steps of a stretch.
+fn Model.state_after(self, take state: Ocean) -> Ocean {
+  claim result.step == state.step + 1 and result.grid == @grid
+
+  step = state.step
+  winds =
+    List.filled_by(@grid.rows(), row => wind_push(step, (F64(row) - 0.5) * F64(@grid.cell_km)))
+  var water = take state.water
+  var spin = List.filled(@grid.cells(), 0.0), head = List.filled(@grid.cells(), 0.0)
+  for _ in 0..@grid.substeps {
+    settle_heights(@grid, edit water, edit spin, edit head)
+    push_currents(self, winds, spin, head, edit water)
+  }
+
+  Ocean { grid: @grid, step: step + 1, water }
 }
 
 fn Grid.substep_seconds(self) -> F64 { F64(step_seconds) / F64(@substeps) }

@@ -9,7 +9,7 @@ import subprocess
 import time
 from pathlib import Path
 
-STEPS, SNAPSHOTS = 200, 4
+STEPS, SNAPSHOTS = 500, 4
 MODIFY, MOVED_FROM, MOVED_TO, CREATE, DELETE, OVERFLOW = 0x2, 0x40, 0x80, 0x100, 0x200, 0x4000
 
 

@@ -1,5 +1,5 @@
 #!/bin/sh
-# Runs the built program, $PROGRAM, at its default size. It starts in an empty folder.
+# Runs the built program, $PROGRAM, at its default size and longer. It starts in an empty folder.
 set -eu
 
 "$PROGRAM" few > few.txt
@@ -7,6 +7,14 @@ set -eu
 cmp few.txt many.txt
 cmp few/origins.svg many/origins.svg
 grep -q '^The likeliest 80 km squares:$' few.txt
+
+# A job that outlasts two cycles of the wind has one map too, whichever stretches are recomputed.
+for snapshots in 3 20 800; do
+  "$PROGRAM" "long$snapshots" --grid coarse --steps 800 --drifters 500 --snapshots "$snapshots" \
+    > "long$snapshots.txt"
+  cmp long3.txt "long$snapshots.txt"
+  cmp long3/origins.svg "long$snapshots/origins.svg"
+done
 
 # The lock is an ordinary flock on the folder.
 code=0

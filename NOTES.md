@@ -28,6 +28,8 @@ SPEC.md is a short brief. These are the readings that were chosen.
 - Files from a version with other arithmetic count as damaged.
 - A finished job keeps its starting state and its trace, and running it again gives the map again.
 - A second run waits two seconds for the folder before it gives up.
+- A model that blows up stops the run with a panic, and gives no map. It has blown up once a height
+  isn't finite, or a current would cross a cell in one substep, at 17 m/s (22 on the fine grid).
 - Ctrl-C and SIGTERM act as a kill does.
 - A drifter stays put for any move that would take it out of the sea. Nothing washes ashore.
 - A job has at most a billion steps, so that its cost fits in 64 bits, and ten million drifters,

@@ -28,6 +28,9 @@ pub fn run(folder: Workspace, model: Model, is_verbose: Bool) -> Trace {
       }
   }
 
+  // No drifter is moved by a sea that has blown up.
+  claim before Trace.consume(_, state) { state.is_stable() }
+
   job = folder.job
   var traced = folder.load_trace() else Trace(job.found, job.drifters, job.steps, job.seed)
   var schedule = plan_from_survivors(folder, traced.remaining), forward_steps = 0

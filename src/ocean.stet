@@ -139,6 +139,7 @@ fn Model.try_step(self, state: Ocean) -> Ocean? { @state_after(state) }
 pub fn Ocean.advance_to(edit self, model: Model, target: Step) {
   require model.grid == @grid and @step <= target
   claim @step == target and @grid == old @grid
+  claim @is_stable()
 
   // Where a stretch begins and ends changes no bit of the water.
   claim every seed: u64 {
@@ -159,7 +160,16 @@ pub fn Ocean.advance_to(edit self, model: Model, target: Step) {
   }
 
   // Drifters would just stand still in such a sea, and give a wrong map.
-  if not @water.height.sum().is_finite() { panic("the model has become unstable") }
+  if not @is_stable() { panic("the model has become unstable") }
+}
+
+// The scheme can't follow a current that crosses a whole cell in one substep. That's some twenty
+// times as fast as the wind drives the sea.
+pub fn Ocean.is_stable(self) -> Bool {
+  limit = 1000.0 * F64(@grid.cell_km) / @grid.substep_seconds()
+  @water.height.sum().is_finite()
+    and @water.east.all(speed => speed.abs() < limit)
+    and @water.north.all(speed => speed.abs() < limit)
 }
 
 // Calculates one time step. Even its scratch space is new, so that nothing carries over from the

@@ -1,3 +1,5 @@
+import sim
+import tasks
 import xxh
 
 fn run_to(model: Model, seed: u64, step: Step) -> Ocean {
@@ -37,6 +39,46 @@ test "no water is lost, none flows onto land, and the speeds stay plausible" {
       expect after.water.height[cell] == before.water.height[cell]
     }
   }
+}
+
+// Takes a step from a start with one cell's eastward speed replaced, or returns none at a panic.
+fn step_after_gust(speed: F64) -> Ocean? {
+  tasks.isolated(() => {
+    model = Model(:coarse)
+    var ocean = model.start(1)
+    ocean.water.east[9 * 26 + 13] = speed
+    ocean.advance_to(model, 1)
+    ocean
+  }) catch _ {
+    none
+  }
+}
+
+test "a model that blows up stops the run" {
+  sim.allow_panics(1)
+  expect step_after_gust(0.5) is not none
+  expect step_after_gust(each(1.0e100, F64.infinity(), 0.0 / 0.0)) is none
+}
+
+// From about 60 to 25,000 m/s, a gust leaves finite heights, with speeds that are absurd or NaN.
+test "a state isn't handed on while it's blowing up" {
+  sim.allow_panics(40)
+  for power in 0..40 {
+    ocean = step_after_gust(1.5.powi(power)) else continue
+    expect (ocean.water.east + ocean.water.north).all(speed => speed.abs() < 25.0)
+  }
+}
+
+test "one bad value in any field makes a state unstable" {
+  var ocean = Model(each(Grid.all)).start(1)
+  expect ocean.is_stable()
+  match each("east", "north", "height") {
+    "east" => ocean.water.east[400] = each(-25.0, 25.0, 0.0 / 0.0)
+    "north" => ocean.water.north[400] = each(-25.0, 25.0, 0.0 / 0.0)
+    else => ocean.water.height[400] = each(F64.infinity(), 0.0 / 0.0)
+  }
+
+  expect not ocean.is_stable()
 }
 
 test "a current is read from the right place, up to the corners of the chart" {

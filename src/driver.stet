@@ -1,12 +1,39 @@
 // Carries out the plan: recomputes each state from the latest snapshot, and hands it to the trace.
+import ./answer { is_right_state, is_right_trace }
 import ./binomial { Step }
+import ./job { Job }
 import ./ocean { Model, Ocean }
 import ./plan { Plan }
 import ./trace { Trace }
 import ./workspace { Problem, Workspace }
 
+// Each state and trace that has been read from the folder so far was right for its step. A run only
+// saves right ones, so this holds as long as a file that passes its checksum is one that a run
+// saved.
+pub spec fn has_read_right(job: Job) -> Bool {
+  (every Workspace.load(_, _) returned loaded {
+    if loaded is some(state) { is_right_state(job, state) }
+  })
+    and every Workspace.load_trace(_) returned loaded {
+      if loaded is some(traced) { is_right_trace(job, traced) }
+    }
+}
+
 // Begins the job in this folder, or resumes it, and returns the finished trace.
 pub fn run(folder: Workspace, model: Model, is_verbose: Bool) -> Trace {
+  proved require identical(model, Model(folder.job.grid))
+
+  // Whatever survived, all that it saves and returns is what an unbroken run would have.
+  claim before Workspace.store(_, _, state) {
+    if has_read_right(folder.job) { is_right_state(folder.job, state) }
+  }
+
+  claim before Workspace.save_trace(_, trace) {
+    if has_read_right(folder.job) { is_right_trace(folder.job, trace) }
+  }
+
+  claim if succeeds and has_read_right(folder.job) { is_right_trace(folder.job, result) }
+
   // The steps are consumed one by one, downward from where the saved trace had got to.
   claim before Trace.consume(_, state) {
     any Workspace.load_trace(_) returned saved {
@@ -36,6 +63,7 @@ pub fn run(folder: Workspace, model: Model, is_verbose: Bool) -> Trace {
   var schedule = plan_from_survivors(folder, traced.remaining), forward_steps = 0
   while schedule.remaining > 0 {
     invariant schedule.slots == job.snapshots and schedule.remaining == traced.remaining
+    invariant if has_read_right(job) { is_right_trace(job, traced) }
     invariant any Workspace.load_trace(_) returned saved {
       traced.remaining + Trace.consume.calls.size == (saved?.remaining else job.steps)
     }
@@ -50,6 +78,8 @@ pub fn run(folder: Workspace, model: Model, is_verbose: Bool) -> Trace {
     }
 
     while schedule.next_snapshot() is some(snapshot) {
+      invariant if has_read_right(job) { is_right_state(job, state) }
+
       state.advance_to(model, snapshot.step)
       folder.store(snapshot.slot, state)
       if is_verbose {

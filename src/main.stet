@@ -5,6 +5,7 @@ import cli
 import file_changes
 import io
 import system
+import ./answer
 import ./binomial { SlotCount, StepCount }
 import ./chart { Point }
 import ./driver
@@ -68,7 +69,15 @@ Options is cli.Cli {
   verbose as "-v --verbose"
 }
 
+spec fn asks_for(options: Options, job: Job) -> Bool {
+  (job.found.x, job.found.y) == (F64(options.east), F64(options.north))
+    and (job.steps, job.snapshots, job.grid) == (options.steps, options.snapshots, options.grid)
+    and (job.drifters, job.seed) == (options.drifters, options.seed)
+}
+
 fn Options.job(self) -> Job {
+  claim asks_for(self, result)
+
   Job {
     found: Point { x: F64(@east), y: F64(@north) },
     steps: @steps,
@@ -84,7 +93,36 @@ fn options_for(job: Job) -> Text {
     + " --grid {job.grid.name} --drifters {job.drifters} --seed {job.seed}"
 }
 
+spec fn is_answer(asked: Job, job: Job, drifters: [Point]) -> Bool {
+  identical(job, asked) and if driver.has_read_right(asked) { answer.are_origins(asked, drifters) }
+}
+
 fn run(options: Options) {
+  spec asked = options.job()
+
+  // The folder is opened for the job that was asked for, and a new one gets that job's own start.
+  claim before Workspace.open(_, job, _) { identical(job, asked) }
+  claim before workspace.save_start(_, job, state) {
+    identical(job, asked) and state.step == 0 and answer.is_right_state(asked, state)
+  }
+
+  // Both maps are drawn from the drifters that an unbroken run ends with.
+  claim before Workspace.save_picture(_, svg) {
+    any picture.svg(job, drifters) returned drawn {
+      drawn == svg and is_answer(asked, job, drifters)
+    }
+  }
+
+  claim before io.write_stdout(text) {
+    any origins.report(job, drifters) returned drawn {
+      drawn.bytes == text and is_answer(asked, job, drifters)
+    }
+  }
+
+  claim if succeeds {
+    Workspace.save_picture returned _ and io.write_stdout returned _
+  }
+
   job = options.job()
   model = Model(job.grid)
   folder = Workspace.open(options.folder.path(), job, () => model.start(job.seed))
@@ -104,6 +142,10 @@ fn explain(problem: Problem) -> (u8, Text) {
 }
 
 fn main() -> u8 {
+  claim before run(given) {
+    any cli.read<Options>(_, _, _, _, _) returned options { identical(given, options) }
+  }
+
   options = cli.read<Options>("backdrift") catch e { return cli.report(e) }
   run(options) catch e {
     (exit_code, message) = match e {

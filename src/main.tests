@@ -69,6 +69,33 @@ test "any number of snapshots gives the plain answer, at the binomial cost" with
   })
 }
 
+test "each option reaches the job, whatever its size" with scenarios {
+  found = Point { x: 1200.0, y: 700.0 }
+  seed: u64 = each(0, 0xfedc_ba98_7654_3210)
+  job = Job { found, steps: 2, snapshots: 2, grid: each(:coarse, :medium), drifters: 300, seed }
+  with_tool(() => expect_right_answer(job, run_command(command_for(job))))
+}
+
+test "a folder is refused if any one option differs" with scenarios {
+  job = small_job(2, 2)
+  other = each(
+    Job { ..job, found: Point { x: 301.0, y: 480.0 } },
+    Job { ..job, found: Point { x: 300.0, y: 481.0 } },
+    Job { ..job, steps: 3 },
+    Job { ..job, snapshots: 1 },
+    Job { ..job, grid: :medium },
+    Job { ..job, drifters: 21 },
+    Job { ..job, seed: job.seed + (1 << 32) },
+  )
+
+  with_tool(() => {
+    _ = run_command(command_for(job))
+    expect run_command(command_for(other))
+      == refusal(2, "the folder has another job; to resume it, use {options_for(job)}")
+    expect_right_answer(job, run_command(command_for(job)))
+  })
+}
+
 test "a finished job prints its map again, and consumes nothing" with scenarios {
   job = small_job(5, 2)
   with_tool(() => {

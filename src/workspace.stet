@@ -48,14 +48,16 @@ pub fn Workspace.open(path: Path, job: Job, make_start: fn() -> Ocean) -> Worksp
 
   // This comes before the save, because a half-written starting state counts as a snapshot too.
   _ = file_changes.remove_temps(path)
-  if is_new {
-    folder.save_new(start_name, sealed.encode(SavedOcean { job, state: make_start() }))
-  }
+  if is_new { save_start(folder, job, make_start()) }
 
   // An earlier run may have been killed before it synced what this one is about to build on.
   folder.sync()
   io.sync_parent(path)
   Workspace { job, folder, lock }
+}
+
+fn save_start(folder: io.Folder, job: Job, state: Ocean) {
+  folder.save_new(start_name, sealed.encode(SavedOcean { job, state }))
 }
 
 fn is_clutter(name: Str) -> Bool { name == "lost+found" or file_trees.is_unfinished(name) }

@@ -225,6 +225,33 @@ test "a snapshot that's lost in the middle of a run is recomputed" with scenario
   })
 }
 
+fn copy_file(from: Str, to: Str) {
+  write_file(to, scenarios.read_file_bytes(from) else panic("the file is there"))
+}
+
+test "a snapshot that's replaced by another step's in the middle of a run isn't used"
+    with scenarios {
+  job = small_job(10, 3)
+  with_tool(() => {
+    process = start_and_reach(job, 9)
+    copy_file(each("sea/snapshot-0", "sea/snapshot-2"), "sea/snapshot-1")
+    exit_code = process.wait_for_exit(1m) else panic("it finishes")
+    expect process.stderr().contains("the snapshot of step 4 has been lost")
+    expect_right_answer(job, CommandResult { exit_code, stdout: process.stdout() })
+  })
+}
+
+test "a starting state that's spoiled in the middle of a run stops it, and is kept" with scenarios {
+  with_tool(() => {
+    process = start_and_reach(small_job(10, 3), 9)
+    copy_file(each("sea/trace", "sea/snapshot-1"), "sea/snapshot-0")
+    spoiled = scenarios.read_file_bytes("sea/snapshot-0")
+    expect process.wait_for_exit(1m) == 1 and process.stdout() == ""
+    expect process.stderr().contains("the starting state is damaged")
+    expect scenarios.read_file_bytes("sea/snapshot-0") == spoiled
+  })
+}
+
 // Leaves the file whole, with the same value and a right checksum, as version 0 would have saved
 // it.
 fn make_older(path: Str) {

@@ -26,6 +26,18 @@ data SavedTrace { job: Job, trace: Trace }
 SavedOcean is Bytes { is_saved = true }
 SavedTrace is Bytes { is_saved = true }
 
+// What's saved reads back bit for bit, so a resumed run has just what the killed one had.
+pub proof fn saved_files_read_back(job: Job, state: Ocean, trace: Trace) {
+  claim identical(
+    sealed.decode<SavedOcean>(sealed.encode(SavedOcean { job, state })),
+    some(SavedOcean { job, state }),
+  )
+  claim identical(
+    sealed.decode<SavedTrace>(sealed.encode(SavedTrace { job, trace })),
+    some(SavedTrace { job, trace }),
+  )
+}
+
 pub type Problem = in_use | not_ours | other_job(Job) | damaged_start | damaged_trace
 
 pub type Workspace { pub readonly job: Job, folder: io.Folder, lock: io.Lock }
@@ -57,6 +69,10 @@ pub fn Workspace.open(path: Path, job: Job, make_start: fn() -> Ocean) -> Worksp
 }
 
 fn save_start(folder: io.Folder, job: Job, state: Ocean) {
+  claim before io.Folder.save_new(_, _, file, _, durable) {
+    durable and file == sealed.encode(SavedOcean { job, state })
+  }
+
   folder.save_new(start_name, sealed.encode(SavedOcean { job, state }))
 }
 
@@ -74,6 +90,15 @@ fn read_if_there(folder: io.Folder, name: Str) -> List<u8>? {
 
 // Returns none if the snapshot is missing, damaged or another job's.
 pub fn Workspace.load(self, slot: Int) -> Ocean? {
+  claim if succeeds and result is some(state) {
+    any io.Folder.read(_, name, _) returned file {
+      name == slot_name(slot)
+        and sealed.decode<SavedOcean>(file) is some(saved)
+        and saved.job == @job
+        and identical(saved.state, state)
+    }
+  }
+
   saved = try sealed.decode<SavedOcean>(try read_if_there(@folder, slot_name(slot)))
   if saved.job != @job or saved.state.grid != @job.grid { return none }
   saved.state
@@ -84,6 +109,8 @@ pub fn Workspace.load(self, slot: Int) -> Ocean? {
 pub fn Workspace.store(self, slot: Int, state: Ocean) {
   proved require 0 < slot < @job.snapshots
   claim before io.Folder.create_new(_, name, _, _, _) { name == slot_name(slot) }
+  claim before io.File.add(_, file) { file == sealed.encode(SavedOcean { job: @job, state }) }
+  claim io.File.add.calls.size <= 1
 
   file = @folder.create_new(slot_name(slot), replacing: none)
   file.add(sealed.encode(SavedOcean { job: @job, state }))
@@ -120,6 +147,19 @@ fn later_slot_named(name: Str) -> LaterSlot? {
 
 // Returns none if no step has been consumed yet.
 pub fn Workspace.load_trace(self) -> Trace? {
+  claim before io.Folder.read(_, name, _) { name == trace_name }
+  claim if succeeds {
+    if result is some(trace) {
+      any io.Folder.read(_, _, _) returned file {
+        sealed.decode<SavedTrace>(file) is some(saved)
+          and saved.job == @job
+          and identical(saved.trace, trace)
+      }
+    } else {
+      io.Folder.read failed io.Error { reason: :missing, .. }
+    }
+  }
+
   file = try read_if_there(@folder, trace_name)
   saved = sealed.decode<SavedTrace>(file) else fail Problem.damaged_trace
   if saved.job != @job { fail Problem.damaged_trace }
@@ -129,7 +169,18 @@ pub fn Workspace.load_trace(self) -> Trace? {
 // This is the moment that a step is consumed: the drifters and the count of remaining steps are
 // replaced together, and have reached the disk when it returns.
 pub fn Workspace.save_trace(self, trace: Trace) {
+  claim before io.Folder.save(_, name, file, _, durable) {
+    name == trace_name and durable and file == sealed.encode(SavedTrace { job: @job, trace })
+  }
+
+  claim if succeeds { io.Folder.save returned _ }
+
   @folder.save(trace_name, sealed.encode(SavedTrace { job: @job, trace }))
 }
 
-pub fn Workspace.save_picture(self, svg: Str) { @folder.save(picture_name, svg) }
+pub fn Workspace.save_picture(self, svg: Str) {
+  claim before io.Folder.save(_, name, file, _, _) { name == picture_name and file == svg.bytes }
+  claim if succeeds { io.Folder.save returned _ }
+
+  @folder.save(picture_name, svg)
+}

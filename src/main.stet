@@ -25,8 +25,31 @@ claim before io.Folder.rename(_, from, to, _, _) {
 
 claim before io.Folder.save(_, name, _, _, _) { name != workspace.start_name }
 
-// A snapshot's file can only come from the functions that are proved to stay within the slots.
+// Every file that's made is the trace, the picture, or a snapshot in one of the slots that the
+// command line allows. `workspace.allowed_slots_are_few` turns that into a count of files.
+claim before io.Folder.create_new(_, name, _, _, _) { is_in_allowed_slot(name) }
+claim before io.Folder.rename(_, _, name, _, _) { is_in_allowed_slot(name) }
+
 claim before io.Folder.save_new(_, name, _, _, _) { name == workspace.start_name }
+
+claim before io.Folder.save(_, name, _, _, _) {
+  name == workspace.trace_name or name == workspace.picture_name
+}
+
+spec fn is_in_allowed_slot(name: Str) -> Bool {
+  any cli.read<Options>(_, _, _, _, _) returned options {
+    workspace.is_allowed_slot(name, options.snapshots)
+  }
+}
+
+// They're all in one folder.
+claim before io.Folder.open_or_create(_) { not io.Folder.open_or_create called }
+
+// Each change is made by a function whose claims say which file it's to, and what it writes there.
+claim never uses io.Folder.save_new except [workspace.save_start]
+claim never uses workspace.save_start except [Workspace.open]
+claim never uses io.File.add except [Workspace.store]
+claim never uses io.Folder.remove except [Workspace.discard]
 claim never uses io.Folder.create_new except [Workspace.store]
 claim never uses io.Folder.rename except [Workspace.move_down]
 claim never uses io.Folder.save except [Workspace.save_trace, Workspace.save_picture]

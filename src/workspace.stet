@@ -6,6 +6,7 @@ import bytes { Bytes }
 import file_changes
 import file_trees
 import io
+import ./binomial { SlotCount }
 import ./job { Job }
 import ./ocean { Ocean }
 import ./sealed
@@ -13,8 +14,8 @@ import ./trace { Trace }
 
 const snapshot_prefix = "snapshot-"
 pub const start_name = "snapshot-0"
-const trace_name = "trace"
-const picture_name = "origins.svg"
+pub const trace_name = "trace"
+pub const picture_name = "origins.svg"
 
 // A run that has just been killed may take a moment to let go of the folder.
 const lock_wait = 2s
@@ -45,9 +46,39 @@ pub type Workspace { pub readonly job: Job, folder: io.Folder, lock: io.Lock }
 fn slot_name(slot: Int) -> Text { "{snapshot_prefix}{slot}" }
 
 expect slot_name(0) == start_name
+expect not file_trees.is_unfinished(start_name)  // So removing leftover drafts never removes it.
+
+pub spec fn is_allowed_slot(name: [u8], limit: Int) -> Bool {
+  any slot in 0..limit { name == "{snapshot_prefix}{slot}" }
+}
+
+// A folder can't have a name twice. So whichever of the files that runs have made are in it, after
+// any kills and power cuts, the limit on their names is a limit on their number.
+pub proof fn allowed_slots_are_few(names: [List<u8>], limit: SlotCount) {
+  require every name in names { name == start_name or is_allowed_slot(name, limit) }
+  require names.all_distinct(name => name)
+  claim names.size <= limit
+
+  pigeonhole_in_range(names, name => parsed_int(name[snapshot_prefix.size..]) else 0, 0, limit)
+}
 
 // Takes the folder for this run alone, and saves the starting state there if the job is new.
 pub fn Workspace.open(path: Path, job: Job, make_start: fn() -> Ocean) -> Workspace {
+  claim if succeeds { identical(result.job, job) }
+
+  // The starting state is first written as a draft, which counts as a snapshot. That's only done in
+  // a folder that has no snapshots, once any earlier draft is gone.
+  claim before save_start(_, _, _) {
+    not save_start called
+      and last file_changes.remove_temps(path) returned _
+      and any io.Folder.list_names(_, _) returned names { names.all(name => is_clutter(name)) }
+  }
+
+  claim if succeeds { file_changes.remove_temps returned _ }
+
+  // Nothing is changed until the folder is this run's alone.
+  claim before file_changes.remove_temps(_) { io.Folder.lock returned _ }
+
   folder = io.Folder.open_or_create(path)
   lock = folder.lock(lock_wait) catch io.Error { reason: :busy, .. } { fail Problem.in_use }
   is_new = not folder.exists(start_name)
@@ -69,8 +100,8 @@ pub fn Workspace.open(path: Path, job: Job, make_start: fn() -> Ocean) -> Worksp
 }
 
 fn save_start(folder: io.Folder, job: Job, state: Ocean) {
-  claim before io.Folder.save_new(_, _, file, _, durable) {
-    durable and file == sealed.encode(SavedOcean { job, state })
+  claim before io.Folder.save_new(_, name, file, _, durable) {
+    name == start_name and durable and file == sealed.encode(SavedOcean { job, state })
   }
 
   folder.save_new(start_name, sealed.encode(SavedOcean { job, state }))
@@ -119,13 +150,16 @@ pub fn Workspace.store(self, slot: Int, state: Ocean) {
 
 pub fn Workspace.discard(self, slot: Int) {
   proved require slot > 0
+  claim before io.Folder.remove(_, name, _) { name == slot_name(slot) }
 
   @folder.remove(slot_name(slot), durable: false)
 }
 
 pub fn Workspace.move_down(self, from: Int, to: Int) {
   proved require from > 0 and 0 < to < @job.snapshots
-  claim before io.Folder.rename(_, _, name, _, _) { name == slot_name(to) }
+  claim before io.Folder.rename(_, old_name, name, _, _) {
+    old_name == slot_name(from) and name == slot_name(to)
+  }
 
   @folder.rename(slot_name(from), slot_name(to), durable: false)
 }

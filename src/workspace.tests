@@ -72,6 +72,19 @@ test "a folder is refused while it's in use, or if it isn't this job's" {
   expect io.list_names("home") == ["trace"]
 }
 
+test "a new job isn't begun beside snapshots, which would exceed the limit" {
+  io.make_folders("sea")
+  io.save("sea/snapshot-1", "left over")
+  expect open_job("sea", 1) fails Problem.not_ours
+  expect io.list_names("sea") == ["snapshot-1"]
+}
+
+test "a new disk's top folder counts as empty" {
+  io.make_folders("sea/lost+found")
+  _ = open_job("sea", 1)
+  expect io.list_names("sea") == ["lost+found", "snapshot-0"]
+}
+
 test "a damaged starting state is reported, and left alone" {
   _ = open_job("sea", 1)
   io.save("sea/snapshot-0", "oops")

@@ -17,8 +17,12 @@ fn open_job(path: Path, job: Job) -> Workspace {
 
 fn run_job(path: Path, job: Job) -> Trace { run(open_job(path, job), Model(job.grid), true) }
 
+// Each kind gets a simulation of its own, since one for them all only tries a sample of its faults.
+// These are all the kinds that apply here. main.tests mixes them.
 fn run_with_faults(job: Job) {
-  simulate(() => sim.with_crashes(() => {
+  kind: sim.FaultKind =
+    each(:crash, :error, :cut_short, :lost_request, :lost_reply, :late_request, :slow, :outage)
+  simulate(only: [kind], () => sim.with_crashes(() => {
     _ = run_job("sea", job) catch e {
       // A disk that says it's busy while the folder is being locked looks like another run.
       expect e is io.Error(_) | Problem(:in_use)
@@ -33,6 +37,7 @@ fn snapshots_on_disk() -> Int {
 }
 
 test "whatever fails, there are never too many snapshots" {
+  set_time_limit(120s)
   job = small_job(6, each(1, 3))
   always(
     () => snapshots_on_disk() <= job.snapshots,
@@ -45,6 +50,7 @@ test "whatever fails, there are never too many snapshots" {
 }
 
 test "whatever fails, the starting state stays as it is" {
+  set_time_limit(120s)
   job = small_job(5, 2)
   _ = open_job("sea", job)
   start = io.read("sea/snapshot-0")
@@ -56,6 +62,45 @@ test "whatever fails, the starting state stays as it is" {
       expect run_job("sea", job).remaining == 0
     },
   )
+}
+
+fn consumed_steps() -> List<Int> {
+  Log.lines.filter_map(line => (try line.strip_prefix("consumed step ")).to_int())
+}
+
+const most_changes = 60
+
+// `simulate` only cuts the power in a scene, where the disk can't be watched.
+test "a power cut at any change loses no consumed step, and keeps the limit and the start" {
+  set_time_limit(120s)
+  job = small_job(6, each(1, 3))
+  expected = run_job("unbroken", job)
+  expect Disk.changes_tried <= most_changes
+  Log.lines.clear()
+
+  Disk.garbles_torn_writes = true
+  Disk.power_loss_after = each(0..=most_changes)
+  always(
+    () => snapshots_on_disk() <= job.snapshots,
+    () => {
+      _ = run_job("sea", job) catch io.Error(_) { expected }
+      consumed = consumed_steps().size
+      Disk.restart(each(0..4))
+      if consumed > 0 {
+        expect Fs.files.get("sea/snapshot-0") == Fs.files.get("unbroken/snapshot-0")
+      }
+
+      // The cut may have come between saving a step and logging it.
+      remaining = open_job("sea", job).load_trace()?.remaining else job.steps
+      expect job.steps - remaining - consumed is 0 | 1
+
+      Log.lines.clear()
+      expect run_job("sea", job) == expected
+      expect consumed_steps() == List.filled_by(remaining, step => step).reversed()
+    },
+  )
+
+  expect io.list_names("sea") == ["snapshot-0", "trace"]
 }
 
 // What may be in a slot when a run begins.

@@ -23,6 +23,26 @@ test "equal tiles share a band" {
   expect bands_of([2, 2, 2]) == [:likeliest, :likeliest, :likeliest]
 }
 
+test "the bands hold their shares, with no more tiles than that takes" (sizes: [u8; 8]) {
+  counts = sizes.map(size => Int(size))
+  bands = bands_of(counts)
+  for index, count in counts {
+    expect (bands[index] is none) == (count == 0)
+    band = bands[index] else continue
+    fuller = counts.filter(other => other > count).sum()
+    expect fuller * 100 < band.percent * counts.sum()
+  }
+
+  for band in Band.all {
+    var within = 0
+    for index, count in counts {
+      if bands[index] is some(its) and its.percent <= band.percent { within += count }
+    }
+
+    expect within * 100 >= band.percent * counts.sum()
+  }
+}
+
 test "the corners of the chart are in the first tile and the last" {
   tiles = Tiles(20, 40, [Point { x: 0.001, y: 0.001 }, Point { x: 1439.999, y: 959.999 }])
   expect tiles.counts.first() == 1 and tiles.counts.last() == 1
@@ -37,6 +57,7 @@ test "the report has north at the top, and ranks the squares" {
   expect lines[0] == "Where the debris found at 700 km east, 950 km north was 2.5 days earlier"
   expect lines[2] == "|###################                X                              ######|"
   expect lines[13] == "|                    o   @       .   :                                   |"
+  expect lines[27] == "X found  # land  Chance that it was within: @ 50%  o 80%  : 95%  . 100%"
   expect lines[29..] == [
     "The likeliest 80 km squares:",
     "   50.0%  around 520 km east, 520 km north",
@@ -44,4 +65,9 @@ test "the report has north at the top, and ranks the squares" {
     "   15.0%  around 760 km east, 520 km north",
     "    5.0%  around 680 km east, 520 km north",
   ]
+}
+
+test "only the five likeliest squares are listed" {
+  lines = likeliest_squares(crowds([1, 2, 3, 4, 5, 10])).lines()
+  expect lines.size == 6 and lines[5] == "    8.0%  around 520 km east, 520 km north"
 }

@@ -88,12 +88,3 @@ pub fn svg(job: Job, drifters: [Point]) -> Text {
 
   page.xml()
 }
-
-test "a tile and the place of the find are drawn with north at the top" {
-  found = Point { x: 700.0, y: 900.0 }
-  job = Job { found, steps: 4, snapshots: 2, grid: :coarse, drifters: 1, seed: 1 }
-  picture = svg(job, [Point { x: 405.0, y: 25.0 }])
-  expect picture.contains(`<rect x="400" y="920" width="20" height="20" fill="#ffe08a"`)
-  expect picture.count(`width="20"`) == 1
-  expect picture.contains(`<circle cx="700" cy="60"`)
-}

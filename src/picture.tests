@@ -1,0 +1,46 @@
+test "a tile and the place of the find are drawn with north at the top" {
+  found = Point { x: 700.0, y: 900.0 }
+  job = Job { found, steps: 4, snapshots: 2, grid: :coarse, drifters: 1, seed: 1 }
+  picture = svg(job, [Point { x: 405.0, y: 25.0 }])
+  expect picture.contains(`<rect x="400" y="920" width="20" height="20" fill="#ffe08a"`)
+  expect picture.count(`width="20"`) == 1
+  expect picture.contains(`<circle cx="700" cy="60"`)
+}
+
+// Four tiles in a row, which have 50, 30, 15 and 5 percent of the drifters.
+fn one_tile_of_each_band() -> Text {
+  var drifters = List<Point>()
+  for index, size in [50, 30, 15, 5] {
+    drifters.grow_by(size, Point { x: 405.0 + 20.0 * F64(index), y: 505.0 })
+  }
+
+  found = Point { x: 700.0, y: 900.0 }
+  svg(Job { found, steps: 4, snapshots: 2, grid: :coarse, drifters: 100, seed: 1 }, drifters)
+}
+
+// The color of the first shape whose tag begins like this.
+fn fill_of(picture: Str, start: Str) -> Text {
+  (_, some(tag)) = picture.cut_text(start) else panic("the shape is there")
+  (_, some(fill)) = tag.cut('>').0.cut_text(`fill="`) else panic("the shape has a color")
+  fill.cut('"').0
+}
+
+test "the legend gives each band the color of its tiles, which nothing else has" {
+  picture = one_tile_of_each_band()
+  for index, percent in [50, 80, 95, 100] {
+    tile = fill_of(picture, "<rect x=\"{400 + 20 * index}\" y=\"440\"")
+    x = 260 + 130 * index
+    expect fill_of(picture, "<rect x=\"{x}\" y=\"1012\"") == tile
+    expect picture.contains("<text x=\"{x + 34}\" y=\"1031\">{percent}%</text>")
+    expect picture.count("\"{tile}\"") == 2
+  }
+}
+
+test "the land, the scale and the title agree with the chart and the job" {
+  picture = one_tile_of_each_band()
+  expect picture.count("<ellipse") == chart.lands.size
+  expect picture.contains(`<ellipse cx="560" cy="270" rx="75" ry="50"`)
+  expect picture.contains(`<text x="1440" y="988" text-anchor="middle">1440</text>`)
+  expect picture.contains(`<text x="-10" y="807" text-anchor="end">160</text>`)
+  expect picture.contains(">Where the debris found at 700 km east, 900 km north was 1 day earlier<")
+}

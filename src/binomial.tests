@@ -46,6 +46,15 @@ test "at any size, a stride splits a stretch at no extra cost" (
     == first + forward_steps(length - first, slots - 1) + forward_steps(first, slots)
 }
 
+test "at any size, no other split is cheaper" (length: StepCount, slots: SlotCount, other: Step) {
+  if length < 2 or slots < 2 { return }
+  best = stride(length, slots)
+  for first in [best - 1, best + 1, other % length].filter(first => 0 < first < length) {
+    expect forward_steps(length, slots)
+      <= first + forward_steps(length - first, slots - 1) + forward_steps(first, slots)
+  }
+}
+
 test forward_steps {
   10, 3                      => 15  // This is the example in Griewank and Walther's paper.
   1000, 1000                 => 999

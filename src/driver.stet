@@ -58,11 +58,15 @@ pub fn run(folder: Workspace, model: Model, is_verbose: Bool) -> Trace {
   // No drifter is moved by a sea that has blown up.
   claim before Trace.consume(_, state) { state.is_stable() }
 
+  // The cost that it logs, which the tests compare with the binomial minimum, is the real one.
+  claim before log_finish(cost) { cost == Model.state_after.calls.size }
+
   job = folder.job
   var traced = folder.load_trace() else Trace(job.found, job.drifters, job.steps, job.seed)
   var schedule = plan_from_survivors(folder, traced.remaining), forward_steps = 0
   while schedule.remaining > 0 {
     invariant schedule.slots == job.snapshots and schedule.remaining == traced.remaining
+    invariant forward_steps == Model.state_after.calls.size
     invariant if has_read_right(job) { is_right_trace(job, traced) }
     invariant any Workspace.load_trace(_) returned saved {
       traced.remaining + Trace.consume.calls.size == (saved?.remaining else job.steps)
@@ -78,6 +82,7 @@ pub fn run(folder: Workspace, model: Model, is_verbose: Bool) -> Trace {
     }
 
     while schedule.next_snapshot() is some(snapshot) {
+      invariant forward_steps + state.step - latest.step == Model.state_after.calls.size
       invariant if has_read_right(job) { is_right_state(job, state) }
 
       state.advance_to(model, snapshot.step)
@@ -98,8 +103,12 @@ pub fn run(folder: Workspace, model: Model, is_verbose: Bool) -> Trace {
   }
 
   folder.sync()
-  Log.line("finished; forward steps in this run: {forward_steps}")
+  log_finish(forward_steps)
   traced
+}
+
+fn log_finish(forward_steps: Int) {
+  Log.line("finished; forward steps in this run: {forward_steps}")
 }
 
 fn load_expected(folder: Workspace, expected: plan.Snapshot) -> Ocean? {

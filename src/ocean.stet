@@ -140,6 +140,7 @@ pub fn Ocean.advance_to(edit self, model: Model, target: Step) {
   require model.grid == @grid and @step <= target
   claim @step == target and @grid == old @grid
   claim @is_stable()
+  claim Model.state_after.calls.size == target - old @step
 
   // Where a stretch begins and ends changes no bit of the water.
   claim every seed: u64 {
@@ -150,6 +151,7 @@ pub fn Ocean.advance_to(edit self, model: Model, target: Step) {
 
   while @step < target {
     invariant @step <= target and @grid == old @grid
+    invariant Model.state_after.calls.size == @step - old @step
     invariant every seed: u64 {
       if identical(some(old self), model.state_at(seed, old @step)) {
         identical(some(self), model.state_at(seed, @step))

@@ -139,6 +139,15 @@ test "a survivor above a gap moves down, and is used" {
   expect folder.later_slots() == [1] and folder.load(1) == state
 }
 
+test "a spent snapshot that a finished job discards doesn't come back after a power cut" {
+  job = small_job(3, 2)
+  _ = run_job("sea", job)
+  io.copy_file("sea/snapshot-0", "sea/snapshot-1")
+  _ = run_job("sea", job)
+  Disk.restart(0)
+  expect io.list_names("sea") == ["snapshot-0", "trace"]
+}
+
 test "a snapshot that can't be read is reported, and kept" {
   job = small_job(8, 4)
   _ = open_job("sea", job)

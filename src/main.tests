@@ -148,6 +148,18 @@ test "each refusal says what to do" with scenarios {
   })
 }
 
+test "a file that can't be read or saved gives exit code 1, and no map" with scenarios {
+  path = each("sea/snapshot-0", "sea/trace", "sea/origins.svg")
+  command = command_for(small_job(2, 2))
+  with_tool(() => {
+    _ = run_command(command)
+    scenarios.remove_file(path)
+    write_file("{path}/in the way", "")
+    result = run_command(command)
+    expect result.exit_code == 1 and result.stdout == "" and result.stderr.contains(path)
+  })
+}
+
 // A run that's stopped between saving a step and logging it leaves a gap, so the log can show only
 // that no step is repeated or out of order. The final trace shows that none was left out.
 fn expect_each_step_at_most_once(log: Str) {

@@ -100,10 +100,15 @@ test "a current is read from the right place, up to the corners of the chart" {
   expect (current.east - point.y).abs() < 1.0e-9 and (current.north - point.x).abs() < 1.0e-9
 }
 
-// A hash of every bit of the state, two steps on from a start that's been moved to this step.
+// Stands in for a state that would take too long to reach.
+pub fn start_moved_to(model: Model, step: Step) -> Ocean {
+  Ocean { ..model.start(0xfedc_ba98_7654_3210), step }
+}
+
+// A hash of every bit of the state, two steps on from this one.
 fn fingerprint(grid: Grid, step: Step) -> u64 {
   model = Model(grid)
-  var ocean = Ocean { ..model.start(0xfedc_ba98_7654_3210), step }
+  var ocean = start_moved_to(model, step)
   ocean.advance_to(model, step + 2)
   xxh.xxh64(bytes.encode(ocean))
 }

@@ -1,3 +1,6 @@
+import xxh
+import ./ocean
+
 fn every_state(steps: StepCount) -> List<Ocean> {
   model = ocean.Model(:coarse)
   var state = model.start(1)
@@ -45,4 +48,11 @@ test "drifters that start beside the shore spread out, and stay at sea" {
   trace = trace_back(every_state(10), found, 100)
   expect trace.drifters.size == 100
   expect trace.drifters.all(drifter => chart.is_sea(drifter) and drifter != found)
+}
+
+// If this fails, earlier builds' folders can't be resumed. Raise the version in src/sealed.stet.
+test "the arithmetic is the same at the latest step that a job can have" {
+  var trace = Trace(Point { x: 300.0, y: 480.0 }, 10, binomial.max_steps, 0xfedc_ba98_7654_3210)
+  trace.consume(ocean.start_moved_to(ocean.Model(:coarse), binomial.max_steps - 1))
+  expect xxh.xxh64(bytes.encode(trace)) == 8042470199508888650
 }

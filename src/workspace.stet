@@ -76,6 +76,11 @@ pub fn Workspace.open(path: Path, job: Job, make_start: fn() -> Ocean) -> Worksp
 
   claim if succeeds { file_changes.remove_temps returned _ }
 
+  // The starting state and the folder itself are on the disk before anything is built on them.
+  claim if succeeds {
+    io.Folder.sync returned _ and io.sync_parent(path) returned _
+  }
+
   // Nothing is changed until the folder is this run's alone.
   claim before file_changes.remove_temps(_) { io.Folder.lock returned _ }
 

@@ -72,11 +72,20 @@ test "a folder is refused while it's in use, or if it isn't this job's" {
   expect io.list_names("home") == ["trace"]
 }
 
-test "a new job isn't begun beside snapshots, which would exceed the limit" {
+test "a new job isn't begun beside another's snapshots or picture, or any other file" {
+  name = each("snapshot-1", "origins.svg", ".hidden")
   io.make_folders("sea")
-  io.save("sea/snapshot-1", "left over")
+  io.save("sea/{name}", "left over")
   expect open_job("sea", 1) fails Problem.not_ours
-  expect io.list_names("sea") == ["snapshot-1"]
+  expect io.list_names("sea") == [name]
+}
+
+test "a second run waits two seconds for the folder" {
+  first = open_job("sea", 1)
+  began = Clock.monotonic()
+  expect open_job("sea", 1) fails Problem.in_use
+  expect 2s <= Clock.monotonic() - began < 2.1s
+  _ = take first
 }
 
 test "a new disk's top folder counts as empty" {

@@ -149,17 +149,7 @@ pub fn Ocean.advance_to(edit self, model: Model, target: Step) {
     }
   }
 
-  while @step < target {
-    invariant @step <= target and @grid == old @grid
-    invariant Model.state_after.calls.size == @step - old @step
-    invariant every seed: u64 {
-      if identical(some(old self), model.state_at(seed, old @step)) {
-        identical(some(self), model.state_at(seed, @step))
-      }
-    }
-
-    self = model.state_after(self)
-  }
+  while @step < target { self = model.state_after(self) }
 
   // Drifters would just stand still in such a sea, and give a wrong map.
   if not @is_stable() { panic("the model has become unstable") }

@@ -54,6 +54,10 @@ claim never uses io.Folder.create_new except [Workspace.store]
 claim never uses io.Folder.rename except [Workspace.move_down]
 claim never uses io.Folder.save except [Workspace.save_trace, Workspace.save_picture]
 
+// States and traces are only saved by the driver, which is proved to save right ones.
+claim never uses Workspace.store except [driver.run]
+claim never uses Workspace.save_trace except [driver.run]
+
 // There's no other way to change the disk.
 claim never uses files except [
   files.read,

@@ -26,6 +26,7 @@ pub Trace is Bytes
 
 pub fn Trace.new(found: Point, count: DrifterCount, steps: StepCount, seed: u64) -> Trace {
   require chart.is_sea(found)
+  claim result.remaining == steps and result.drifters.size == count
 
   Trace { remaining: steps, drifters: List.filled(count, found), seed }
 }

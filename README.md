@@ -26,25 +26,50 @@ The folder has `snapshot-0`, which is the starting state, the other snapshots in
 file, 2 for a wrong option or folder, and 3 if another run is using the folder.
 
 ## What's proved
-- A run consumes the steps one by one, downward from where its saved trace had got to. It saves the
-  trace after each, and doesn't succeed until none is left.
-- A snapshot is only ever written or moved into a slot below the allowed number.
-- The program never removes, renames or saves over the starting state's file.
+- **The same map.** Whichever snapshots survived, every state and trace that a run saves is the one
+  that an unbroken run of the job on the command line would have, bit for bit. So are the drifters
+  that both maps are drawn from. That's proved of a run that reads only right states and traces, and
+  what's saved is proved to read back unchanged. So it carries from run to run, as long as any file
+  that passes its checksum is one that backdrift saved, in a build with the same arithmetic.
+- **Each step once.** A run consumes the steps one by one, downward from where its saved trace had
+  got to. After each it saves the trace, with a sync, and it doesn't succeed until none is left.
+- **The number of snapshots.** Each file that the program makes is the trace, the picture, or one
+  snapshot that's written straight into a slot below the allowed number. So it never has more
+  snapshot files than that, even half written. The starting state alone begins as a draft, which is
+  made after earlier drafts are removed, in a folder that was found empty. The test for "empty"
+  isn't proved, and files that others put there aren't counted.
+- **The starting state's file** is never removed, renamed or saved over. That clearing away drafts
+  leaves it alone is only tested.
+- **A snapshot or a trace is only used** if it has this version's header, the right checksum and this
+  job's options.
+- The count of forward steps that a run logs at its end is the number that it calculated.
 - No drifter is lost or leaves the sea, and the map's tiles add up to the number of drifters.
+
+The proofs stop at the calls of Stet's file library, so what a kill or a power cut leaves on the disk
+is only tested. So is that a run finishes at all. The unbroken run that they compare with uses the
+program's own arithmetic, so they don't say that the physics is right.
+
+## What's checked as it runs
+Each file's version, checksum and job are checked whenever it's read, and the model's state is checked
+for instability after each stretch. It's proved that no drifter is moved by a state that fails that
+check, but not that the model stays stable.
 
 ## What's tested
 - **Across kills,** each step is still consumed once, and the map is the same as with every state in
   memory. This is tested with simulated kills, power cuts and disk errors, and with real kills.
-- **The files on disk** never exceed the limit, counting one that's half written. The tests count
-  them after each operation, and by inotify for the real program.
-- **The schedule** costs the least that an exhaustive search finds. A kill repeats only the forward
-  steps since the latest snapshot, and losing snapshots costs at most one more pass.
-- The lock, the model's stability, the drifters' motion and the drawing of the map. slow/long.sh runs
-  the model for years, with the built program's path in `PROGRAM`.
-
-Each file's checksum and job are checked whenever it's read, and the model's state is checked for
-instability after each stretch.
+- **The files on disk** never exceed the limit, counting one that's half written, and the starting
+  state stays as it is. For jobs of five or six steps, the tests look after each operation, under
+  every single simulated fault (with `--thorough`). They also cut the power at each change, and watch
+  the real program by inotify.
+- **The schedule** costs the least that an exhaustive search finds, up to 150 steps and 9 snapshots,
+  and sampled splits of larger jobs are no cheaper. A kill repeats only the forward steps since the
+  latest snapshot, and losing snapshots costs at most one more pass.
+- **The version.** It has to be raised by hand when the arithmetic changes. To catch that, tests pin
+  the results on every grid, for jobs of up to 800 steps, and for a few steps near the billionth.
+- The lock, the model's stability, the drifters' motion, and the drawing of the maps and their
+  legends. slow/long.sh runs the model for years, with the built program's path in `PROGRAM`.
 
 ## Where things are
 In src/, binomial and plan make the schedule, driver carries it out, and workspace and sealed keep
-the files. chart, ocean and trace are the simulation, and origins and picture draw the map.
+the files. chart, ocean and trace are the simulation, and origins and picture draw the map. answer
+defines the unbroken run for the proofs.

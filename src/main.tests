@@ -220,6 +220,20 @@ test "a resumed run starts from the snapshots that it finds" with scenarios {
   })
 }
 
+test "a trace that's removed late in a job is made again at no more than a new job's cost"
+    with scenarios {
+  job = small_job(20, 3)
+  with_tool(() => {
+    // By now every slot is taken, by one of the first few steps.
+    start_and_reach(job, 9).signal(:kill)
+    scenarios.remove_file("sea/trace")
+    result = run_command(command_for(job))
+    expect_right_answer(job, result)
+    cost = result.stderr.words().last()?.to_int() else panic("the log ends with the cost")
+    expect cost <= binomial.forward_steps(job.steps, job.snapshots)
+  })
+}
+
 test "a snapshot that's lost in the middle of a run is recomputed" with scenarios {
   job = small_job(10, 3)
   with_tool(() => {

@@ -123,6 +123,11 @@ fn plan_from_survivors(folder: Workspace, remaining: Step) -> Plan {
     result.slots == folder.job.snapshots and result.remaining == remaining
   }
 
+  // No survivor makes the plan cost more than one from the starting state alone.
+  claim if succeeds {
+    result.forward_steps() <= binomial.forward_steps(remaining, folder.job.snapshots)
+  }
+
   var schedule = Plan(folder.job.snapshots, remaining)
   for found in folder.later_slots() {
     if folder.load(found) is some(state) and schedule.adopt(state.step) is some(slot) {

@@ -107,33 +107,51 @@ test "a power cut at any change loses no consumed step, and keeps the limit and 
 type Survivor = missing | torn | of_step(SmallStep)
 type SmallStep = Int where 0 <= it <= 9
 
+fn state_at(job: Job, step: Step) -> Ocean {
+  model = Model(job.grid)
+  var state = model.start(job.seed)
+  state.advance_to(model, step)
+  state
+}
+
 test "any survivors lead to the same trace" (survivors: [Survivor; 3]) {
   job = small_job(8, 4)
   folder = open_job("sea", job)
-  model = Model(job.grid)
   for index, survivor in survivors {
     match survivor {
       :missing => {}
       :torn => io.save("sea/snapshot-{index + 1}", io.read("sea/snapshot-0")[..100])
-      :of_step(step) => {
-        var state = model.start(job.seed)
-        state.advance_to(model, step)
-        folder.store(index + 1, state)
-      }
+      :of_step(step) => folder.store(index + 1, state_at(job, step))
     }
   }
 
-  expect always(() => snapshots_on_disk() <= 4, () => run(folder, model, false))
+  expect always(() => snapshots_on_disk() <= 4, () => run(folder, Model(job.grid), false))
     == run_job("unbroken", job)
+  expect io.list_names("sea") == ["snapshot-0", "trace"]
+}
+
+// The trace may have been removed or put back from a copy, so it needn't go with the snapshots.
+test "wherever the trace has got to, survivors never make a run cost more" {
+  set_time_limit(120s)
+  job = small_job(9, 3)
+  folder = open_job("sea", job)
+  for slot in 1..job.snapshots { folder.store(slot, state_at(job, each(0..job.steps))) }
+  remaining = each(0..=job.steps)
+  var traced = Trace(job.found, job.drifters, job.steps, job.seed)
+  for step in reverse remaining..job.steps { traced.consume(state_at(job, step)) }
+  if remaining < job.steps { folder.save_trace(traced) }
+
+  resumed = always(() => snapshots_on_disk() <= 3, () => run(folder, Model(job.grid), false))
+  cost = Log.lines.last()?.words().last()?.to_int() else panic("the log ends with the cost")
+  expect cost <= binomial.forward_steps(remaining, job.snapshots)
+  expect resumed == run_job("unbroken", job)
   expect io.list_names("sea") == ["snapshot-0", "trace"]
 }
 
 test "a survivor above a gap moves down, and is used" {
   job = small_job(8, 4)
   folder = open_job("sea", job)
-  model = Model(job.grid)
-  var state = model.start(job.seed)
-  state.advance_to(model, 6)
+  state = state_at(job, 6)
   folder.store(3, state)
   expect plan_from_survivors(folder, 8).kept == [0, 6]
   expect folder.later_slots() == [1] and folder.load(1) == state

@@ -24,7 +24,7 @@ SPEC.md is a short brief. These are the readings that were chosen.
 - A snapshot that's damaged, missing or another job's is dropped and recomputed, even in mid-run. One
   that the disk fails to read stops the run, and is kept.
 - A damaged starting state or trace stops the run, and is left as it is. Removing `trace` starts the
-  backward trace over.
+  backward trace over. Whole snapshots are then given up if their slots save more on later steps.
 - Files from a version with other arithmetic count as damaged.
 - A finished job keeps its starting state and its trace, and running it again gives the map again.
 - A second run waits two seconds for the folder before it gives up.

@@ -138,6 +138,13 @@ fn plan_from_survivors(folder: Workspace, remaining: Step) -> Plan {
     }
   }
 
+  adopted = schedule.kept.size
+  schedule.make_room()
+  for slot in reverse schedule.kept.size..adopted {
+    Log.line("discarding slot {slot}, which is of more use for a later step")
+    folder.discard(slot)
+  }
+
   Log.line(
     "steps to trace: {remaining}; snapshots at {schedule.kept}; forward steps needed: {schedule.forward_steps()}"
   )

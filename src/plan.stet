@@ -31,6 +31,18 @@ pub fn Plan.adopt(edit self, step: Step) -> Int? {
   @kept.size - 1
 }
 
+// Gives up as many of the latest snapshots as makes the rest of the plan cheapest. If the trace has
+// gone back, they may all be far behind it, and their slots are then worth more than they are.
+pub fn Plan.make_room(edit self) {
+  claim @slots == old @slots and @remaining == old @remaining
+  claim @kept == (old @kept)[..@kept.size]
+  claim @forward_steps() <= (old self).forward_steps()
+  claim @forward_steps() <= binomial.forward_steps(@remaining, @slots)
+
+  cheapest = @forecasts().find_min_by(cost => cost) else panic("the starting state is kept")
+  @kept.truncate(cheapest + 1)
+}
+
 // Chooses the next snapshot to take on the way from the latest one to the step that's due. Returns
 // none when the rest of the way needs no more.
 pub fn Plan.next_snapshot(edit self) -> Snapshot? {
@@ -64,11 +76,45 @@ pub fn Plan.finish_step(edit self) -> Int? {
 
 // Returns the number of forward steps that the rest of the plan takes.
 pub fn Plan.forward_steps(self) -> Int {
-  var total = 0
+  claim result == cost_of(@kept, @slots, @remaining)
+
+  @forecasts()[@latest().slot]
+}
+
+// For each slot in use, what the rest of the plan would cost if the later ones were given up.
+fn Plan.forecasts(self) -> List<Int> {
+  claim result.size == @kept.size
+  claim every slot, cost in result { cost == cost_of(@kept[..slot + 1], @slots, @remaining) }
+  claim result[0] == binomial.forward_steps(@remaining, @slots)
+
+  var costs = List<Int>(), earlier = 0
   for slot, step in @kept {
-    end = @kept.get(slot + 1) else @remaining
-    total += binomial.forward_steps(end - step, @slots - slot)
+    invariant costs.size == slot
+    invariant every done, cost in costs { cost == cost_of(@kept[..done + 1], @slots, @remaining) }
+    invariant if slot == 0 {
+      earlier == 0
+    } else {
+      earlier == cost_of(@kept[..slot - 1], @slots, @kept[slot - 1])
+    }
+
+    if slot > 0 {
+      earlier += binomial.forward_steps(step - @kept[slot - 1], @slots - slot + 1)
+    }
+
+    costs.push(earlier + binomial.forward_steps(@remaining - step, @slots - slot))
   }
 
-  total
+  costs
 }
+
+// The cost of the steps before `end`. Each snapshot begins a stretch, which has its slot and the
+// later ones.
+spec fn cost_of(kept: [Step], slots: SlotCount, end: Step) -> Int {
+  latest = kept.last() else return 0
+  slot = kept.size - 1
+  if latest > end or slot >= slots { return 0 }
+  cost_of(kept[..slot], slots, latest) + (try_cost(end - latest, slots - slot) else 0)
+}
+
+// A recursive spec can only call code that may panic through a function with an optional result.
+fn try_cost(length: Step, slots: SlotCount) -> Int? { binomial.forward_steps(length, slots) }

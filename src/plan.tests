@@ -22,6 +22,10 @@ fn follow_to_end(take plan: Plan) -> Int {
 fn replan(before: Plan, survivors: [Step]) -> Plan {
   var plan = Plan.new(before.slots, before.remaining)
   for step in survivors { expect plan.adopt(step) == plan.kept.size - 1 }
+
+  // While the trace hasn't gone back, every survivor is worth its slot.
+  plan.make_room()
+  expect plan.kept[1..] == survivors
   plan
 }
 
@@ -66,6 +70,20 @@ test "losing any of the snapshots costs at most one more pass, and the forecast 
       expect cost == resumed.forward_steps()
       expect cost <= plan.forward_steps() + plan.remaining
     }
+  }
+}
+
+test "if the trace starts over, the plan keeps just the snapshots that make it cheapest" {
+  var plan = Plan.new(each(1..=6), 60)
+  while plan.remaining > 0 {
+    _ = follow_one_step(edit plan)
+    var again = Plan { ..plan, remaining: 60 }
+    costs = List.filled_by(plan.kept.size, slot => {
+      follow_to_end(Plan { ..again, kept: copy plan.kept[..slot + 1] })
+    })
+
+    again.make_room()
+    expect follow_to_end(again) == costs.min() and again.forward_steps() == costs.min()
   }
 }
 

@@ -148,6 +148,13 @@ test "each refusal says what to do" with scenarios {
   })
 }
 
+test "a file that's given as the folder is a wrong folder" with scenarios {
+  with_tool(() => {
+    write_file("sea", "mine")
+    expect run_command("sea").exit_code == 2
+  })
+}
+
 test "a file that can't be read or saved gives exit code 1, and no map" with scenarios {
   path = each("sea/snapshot-0", "sea/trace", "sea/origins.svg")
   command = command_for(small_job(2, 2))

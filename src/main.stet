@@ -160,6 +160,7 @@ fn run(options: Options) {
 
 fn explain(problem: Problem) -> (u8, Text) {
   match problem {
+    :not_folder => (2, "FOLDER has to name a folder, or a place where one can be made")
     :in_use => (3, "another run is using the folder")
     :not_ours => (2, "the folder isn't empty, and has no starting state")
     :other_job(job) => (2, "the folder has another job; to resume it, use {options_for(job)}")

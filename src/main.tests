@@ -132,6 +132,8 @@ test "each refusal says what to do" with scenarios {
   with_tool(() => {
     write_file("home/notes", "mine")
     expect run_command("home") == refusal(2, "the folder isn't empty, and has no starting state")
+    expect run_command("home/notes")
+      == refusal(2, "FOLDER has to name a folder, or a place where one can be made")
 
     _ = run_command(command)
     original = "--east 300 --north 480 --steps 2 --snapshots 2 --grid coarse --drifters 20 --seed 7"
@@ -145,13 +147,6 @@ test "each refusal says what to do" with scenarios {
     write_file("sea/snapshot-0", "oops")
     expect run_command(command)
       == refusal(1, "the starting state is damaged or from another version; use a new folder")
-  })
-}
-
-test "a file that's given as the folder is a wrong folder" with scenarios {
-  with_tool(() => {
-    write_file("sea", "mine")
-    expect run_command("sea").exit_code == 2
   })
 }
 

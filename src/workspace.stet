@@ -39,7 +39,7 @@ pub proof fn saved_files_read_back(job: Job, state: Ocean, trace: Trace) {
   )
 }
 
-pub type Problem = in_use | not_ours | other_job(Job) | damaged_start | damaged_trace
+pub type Problem = not_folder | in_use | not_ours | other_job(Job) | damaged_start | damaged_trace
 
 pub type Workspace { pub readonly job: Job, folder: io.Folder, lock: io.Lock }
 
@@ -84,7 +84,10 @@ pub fn Workspace.open(path: Path, job: Job, make_start: fn() -> Ocean) -> Worksp
   // Nothing is changed until the folder is this run's alone.
   claim before file_changes.remove_temps(_) { io.Folder.lock returned _ }
 
-  folder = io.Folder.open_or_create(path)
+  folder = io.Folder.open_or_create(path) catch io.Error { reason: :not_folder, .. } {
+    fail Problem.not_folder
+  }
+
   lock = folder.lock(lock_wait) catch io.Error { reason: :busy, .. } { fail Problem.in_use }
   is_new = not folder.exists(start_name)
   if is_new {

@@ -103,6 +103,33 @@ test "a power cut at any change loses no consumed step, and keeps the limit and 
   expect io.list_names("sea") == ["snapshot-0", "trace"]
 }
 
+fn logged_cost() -> Int {
+  Log.lines.last()?.words().last()?.to_int() else panic("the log ends with the cost")
+}
+
+// The forward steps that an unbroken run has yet to take, just after it has consumed this step.
+fn cost_left_after(job: Job, step: Step) -> Int {
+  var schedule = Plan(job.snapshots, job.steps)
+  while schedule.remaining > step {
+    while schedule.next_snapshot() is not none {}
+    _ = schedule.finish_step()
+  }
+
+  schedule.forward_steps()
+}
+
+// The failed change ends the run, and leaves the earlier ones as a kill would.
+test "a run that's stopped at any change loses none of the work behind its saved trace" {
+  job = small_job(6, 3)
+  Fs.failing_changes = [each(0..=most_changes)]
+  _ = run_job("sea", job) catch io.Error(_) {
+    remaining = open_job("sea", job).load_trace()?.remaining else job.steps
+    resumed = run_job("sea", job)
+    expect logged_cost() <= cost_left_after(job, remaining)
+    resumed
+  }
+}
+
 // What may be in a slot when a run begins.
 type Survivor = missing | torn | of_step(SmallStep)
 type SmallStep = Int where 0 <= it <= 9
@@ -142,8 +169,7 @@ test "wherever the trace has got to, survivors never make a run cost more" {
   if remaining < job.steps { folder.save_trace(traced) }
 
   resumed = always(() => snapshots_on_disk() <= 3, () => run(folder, Model(job.grid), false))
-  cost = Log.lines.last()?.words().last()?.to_int() else panic("the log ends with the cost")
-  expect cost <= binomial.forward_steps(remaining, job.snapshots)
+  expect logged_cost() <= binomial.forward_steps(remaining, job.snapshots)
   expect resumed == run_job("unbroken", job)
   expect io.list_names("sea") == ["snapshot-0", "trace"]
 }

@@ -151,6 +151,9 @@ pub fn Workspace.store(self, slot: Int, state: Ocean) {
   claim before io.File.add(_, file) { file == sealed.encode(SavedOcean { job: @job, state }) }
   claim io.File.add.calls.size <= 1
 
+  // A write that fails is reported. On a full disk, the run would otherwise crawl on without it.
+  claim if succeeds { io.File.add returned _ and io.File.close returned _ }
+
   file = @folder.create_new(slot_name(slot), replacing: none)
   file.add(sealed.encode(SavedOcean { job: @job, state }))
   file.close()

@@ -48,6 +48,7 @@ claim before io.Folder.open_or_create(_) { not io.Folder.open_or_create called }
 // Each change is made by a function whose claims say which file it's to, and what it writes there.
 claim never uses io.Folder.save_new except [workspace.save_start]
 claim never uses workspace.save_start except [Workspace.open]
+claim never uses file_changes.remove_temps except [Workspace.open]
 claim never uses io.File.add except [Workspace.store]
 claim never uses io.Folder.remove except [Workspace.discard]
 claim never uses io.Folder.create_new except [Workspace.store]

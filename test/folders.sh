@@ -10,6 +10,10 @@ mkfifo pipe
 mkdir occupied
 echo mine > occupied/notes
 "$PROGRAM" other-job --grid coarse --steps 1 > /dev/null 2>&1
+
+# Another program's unfinished save, of the kind that a run clears out of its own folder.
+for folder in occupied other-job; do echo half > "$folder/.notes.0123456789abcdef.saving~"; done
+
 for target in file pipe occupied other-job; do ln -s "$target" "link-to-$target"; done
 before=$(ls -lAR --full-time)
 

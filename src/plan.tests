@@ -87,6 +87,18 @@ test "if the trace starts over, the plan keeps just the snapshots that make it c
   }
 }
 
+// Otherwise runs that are killed often could undo each other's work, and never reach a step.
+test "planning again keeps each snapshot that's just been taken, even if the trace started over" {
+  var plan = Plan.new(each(2..=6), 40)
+  for _ in 0..each(0..40) { _ = follow_one_step(edit plan) }
+  plan = Plan { ..plan, remaining: 40 }
+  plan.make_room()
+  while plan.remaining > 0 {
+    while plan.next_snapshot() is not none { expect replan(plan, plan.kept[1..]) == plan }
+    _ = plan.finish_step()
+  }
+}
+
 test "a snapshot that's spent, out of order or one too many isn't adopted" {
   var plan = Plan.new(3, 10)
   expect plan.adopt(0) is none

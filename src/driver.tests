@@ -200,3 +200,14 @@ test "a snapshot that can't be read is reported, and kept" {
   expect run_job("sea", job) fails io.Error { reason: :denied, .. }
   expect Fs.files.has("sea/snapshot-1")
 }
+
+test "a disk with no room for a snapshot stops the run, which resumes once there's room" {
+  job = small_job(8, 4)
+  expected = run_job("unbroken", job)
+  _ = open_job("sea", job)
+  Fs.free_bytes = 5000  // That's enough for the trace.
+  expect run_job("sea", job) fails io.Error { reason: :full, .. }
+  expect not io.exists("sea/trace")
+  Fs.free_bytes = 1_000_000
+  expect run_job("sea", job) == expected
+}

@@ -35,14 +35,19 @@ file, 2 for a wrong option or folder, and 3 if another run is using the folder.
   got to. After each it saves the trace, with a sync, and it doesn't succeed until none is left.
 - **The number of snapshots.** Each file that the program makes is the trace, the picture, or one
   snapshot that's written straight into a slot below the allowed number. So it never has more
-  snapshot files than that, even half written. The starting state alone begins as a draft, which is
-  made after earlier drafts are removed, in a folder that was found empty. The test for "empty"
-  isn't proved, and files that others put there aren't counted.
+  snapshot files than that, even half written. Of the snapshots, the starting state alone begins as
+  a draft, which is made after a call that clears earlier drafts, in a folder that was found empty.
+  That the call leaves no draft, and the test for "empty", are only tested. Files that others put
+  there aren't counted.
 - **The starting state's file** is never removed, renamed or saved over. That clearing away drafts
   leaves it alone is only tested.
 - **A snapshot or a trace is only used** if it has this version's header, the right checksum and this
   job's options.
-- The count of forward steps that a run logs at its end is the number that it calculated.
+- **The cost.** Whichever snapshots survived, a new plan's forecast is no more than the binomial
+  formula gives from the starting state alone. That a run then takes what was forecast, and that it
+  keeps the survivors that help, are only tested. The count of forward steps that a run logs at its
+  end is proved to be the number that it calculated.
+- Saving a snapshot only succeeds if its write did. That a failure then stops the run is only tested.
 - No drifter is lost or leaves the sea, and the map's tiles add up to the number of drifters.
 
 The proofs stop at the calls of Stet's file library, so what a kill or a power cut leaves on the disk
@@ -63,9 +68,11 @@ check, but not that the model stays stable.
   the real program by inotify.
 - **The schedule** costs the least that an exhaustive search finds, up to 150 steps and 9 snapshots,
   and sampled splits of larger jobs are no cheaper. A kill repeats only the forward steps since the
-  latest snapshot, and losing snapshots costs at most one more pass.
+  latest snapshot, and losing snapshots costs at most one more pass. If the trace is removed, the
+  plan gives up as many of the latest snapshots as makes it cheapest. It doesn't try other choices.
 - **The version.** It has to be raised by hand when the arithmetic changes. To catch that, tests pin
-  the results on every grid, for jobs of up to 800 steps, and for a few steps near the billionth.
+  the results on every grid, for jobs of up to 800 steps, for a few steps near the billionth, and
+  for one step of ten million drifters.
 - The lock, the model's stability, the drifters' motion, and the drawing of the maps and their
   legends. slow/long.sh runs the model for years, with the built program's path in `PROGRAM`.
 

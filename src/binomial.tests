@@ -55,6 +55,25 @@ test "at any size, no other split is cheaper" (length: StepCount, slots: SlotCou
   }
 }
 
+test "at any size, a stride splits a stretch that stops early at no extra cost" (
+  ends: (StepCount, StepCount),
+  slots: SlotCount,
+) {
+  (first, length) = (min(ends.0, ends.1), max(ends.0, ends.1))
+  if first == length or slots < 2 { return }
+  split = stride_down_to(first, length, slots)
+  expect forward_steps_down_to(first, length, slots)
+    == split + forward_steps(length - split, slots - 1) + forward_steps_down_to(first, split, slots)
+}
+
+test forward_steps_down_to {
+  7, 10, 1                    => 24
+  9, 10, 3                    => 9
+  10, 10, 3                   => 0
+  1, max_steps, 2             => 29_813_239_704_560
+  max_steps - 1, max_steps, 1 => 999_999_999
+}
+
 test forward_steps {
   10, 3                      => 15  // This is the example in Griewank and Walther's paper.
   1000, 1000                 => 999

@@ -13,14 +13,14 @@ fn follow_one_step(edit plan: Plan) -> Int {
 
 fn follow_to_end(take plan: Plan) -> Int {
   var cost = 0
-  while plan.remaining > 0 { cost += follow_one_step(edit plan) }
+  while plan.remaining > plan.first { cost += follow_one_step(edit plan) }
   expect plan.kept == [0]
   cost
 }
 
 // The plan that a new run makes if it finds snapshots of these steps.
 fn replan(before: Plan, survivors: [Step]) -> Plan {
-  var plan = Plan.new(before.slots, before.remaining)
+  var plan = Plan.new(before.slots, before.remaining, before.first)
   for step in survivors { expect plan.adopt(step) == plan.kept.size - 1 }
 
   // While the trace hasn't gone back, every survivor is worth its slot.
@@ -46,18 +46,41 @@ test "an unbroken run costs the binomial minimum" {
   }
 }
 
+test "a run that stops early costs its forecast, and no more than either simple schedule" {
+  slots = each(1..=6)
+  for steps in 1..=70 {
+    for first in 0..steps {
+      plan = Plan.new(slots, steps, first)
+      cost = follow_to_end(plan)
+      expect cost == plan.forward_steps()
+      expect cost <= binomial.forward_steps(steps, slots)
+      if slots >= 2 {
+        expect cost <= first + binomial.forward_steps(steps - first, slots - 1)
+      }
+    }
+  }
+}
+
+test "a few steps at the end of a long run begin with a snapshot of the earliest" {
+  var plan = Plan.new(2, 1000, first: 990)
+  expect plan.forward_steps() == 990 + 45
+  expect plan.next_snapshot() == Snapshot { slot: 1, step: 990 }
+  expect plan.next_snapshot() is none
+}
+
 test "planning again after any step costs nothing, if every snapshot survives" {
-  slots = each(1..=5)
-  var plan = Plan.new(slots, 60), spent = 0
-  while plan.remaining > 0 {
+  (slots, first) = (each(1..=5), each(0, 1, 3, 8, 20, 55))
+  var plan = Plan.new(slots, 60, first), spent = 0
+  while plan.remaining > first {
     spent += follow_one_step(edit plan)
-    expect spent + follow_to_end(replan(plan, plan.kept[1..])) == binomial.forward_steps(60, slots)
+    expect spent + follow_to_end(replan(plan, plan.kept[1..]))
+      == binomial.forward_steps_down_to(first, 60, slots)
   }
 }
 
 test "losing any of the snapshots costs at most one more pass, and the forecast is exact" {
-  var plan = Plan.new(each(2..=5), 40)
-  while plan.remaining > 0 {
+  var plan = Plan.new(each(2..=5), 40, first: each(0, 1, 3, 8, 20))
+  while plan.remaining > plan.first {
     _ = follow_one_step(edit plan)
     for choice in 0..(1 << (plan.kept.size - 1)) {
       var survivors = List<Step>()
@@ -74,8 +97,8 @@ test "losing any of the snapshots costs at most one more pass, and the forecast 
 }
 
 test "if the trace starts over, the plan keeps just the snapshots that make it cheapest" {
-  var plan = Plan.new(each(1..=6), 60)
-  while plan.remaining > 0 {
+  var plan = Plan.new(each(1..=6), 60, first: each(0, 1, 3, 8, 20))
+  while plan.remaining > plan.first {
     _ = follow_one_step(edit plan)
     var again = Plan { ..plan, remaining: 60 }
     costs = List.filled_by(plan.kept.size, slot => {
@@ -89,11 +112,11 @@ test "if the trace starts over, the plan keeps just the snapshots that make it c
 
 // Otherwise runs that are killed often could undo each other's work, and never reach a step.
 test "planning again keeps each snapshot that's just been taken, even if the trace started over" {
-  var plan = Plan.new(each(2..=6), 40)
-  for _ in 0..each(0..40) { _ = follow_one_step(edit plan) }
+  var plan = Plan.new(each(2..=6), 40, first: each(0, 1, 3, 8, 20))
+  for _ in 0..each(0..40 - plan.first) { _ = follow_one_step(edit plan) }
   plan = Plan { ..plan, remaining: 40 }
   plan.make_room()
-  while plan.remaining > 0 {
+  while plan.remaining > plan.first {
     while plan.next_snapshot() is not none { expect replan(plan, plan.kept[1..]) == plan }
     _ = plan.finish_step()
   }
@@ -109,4 +132,10 @@ test "a snapshot that's spent, out of order or one too many isn't adopted" {
   expect plan.adopt(6) == 2
   expect plan.adopt(7) is none
   expect plan.kept == [0, 5, 6]
+}
+
+test "a snapshot from before the earliest step to consume isn't adopted" {
+  var plan = Plan.new(3, 10, first: 4)
+  expect plan.adopt(3) is none
+  expect plan.adopt(4) == 1
 }

@@ -1,9 +1,9 @@
 // What a job's answer is, for the claims. It's defined by one unbroken run with every state at
 // hand, so it doesn't depend on the plan, the number of snapshots, the disk or any kill.
 import ./binomial { Step }
-import ./chart { Point }
 import ./job { Job }
 import ./ocean { Model, Ocean }
+import ./origins { Origins }
 import ./trace { Trace }
 
 pub spec fn is_right_state(job: Job, state: Ocean) -> Bool {
@@ -14,9 +14,10 @@ pub spec fn is_right_trace(job: Job, traced: Trace) -> Bool {
   identical(some(traced), trace_at(job, Model(job.grid), traced.remaining))
 }
 
-// These are the drifters once every step has been consumed.
-pub spec fn are_origins(job: Job, drifters: [Point]) -> Bool {
-  trace_at(job, Model(job.grid), 0) is some(traced) and identical(traced.drifters[..], drifters)
+// This is the map of the drifters once every step has been consumed.
+pub spec fn is_right_map(job: Job, map: Origins) -> Bool {
+  trace_at(job, Model(job.grid), 0) is some(traced)
+    and identical(map, Origins.of_drifters(job.found, job.steps, traced.drifters))
 }
 
 // The trace that has consumed each step from the job's last down to this one, once each.

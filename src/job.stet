@@ -12,5 +12,3 @@ pub data Job {
   drifters: DrifterCount,
   seed: u64,
 } where chart.is_sea(found)
-
-pub fn Job.days(self) -> F64 { F64(@steps * ocean.step_seconds) / 86_400.0 }

@@ -11,7 +11,7 @@ import ./chart { Point }
 import ./driver
 import ./job { Job }
 import ./ocean { Grid, Model }
-import ./origins
+import ./origins { Origins }
 import ./picture
 import ./trace { DrifterCount }
 import ./workspace { Problem, Workspace }
@@ -121,8 +121,8 @@ fn options_for(job: Job) -> Text {
     + " --grid {job.grid.name} --drifters {job.drifters} --seed {job.seed}"
 }
 
-spec fn is_answer(asked: Job, job: Job, drifters: [Point]) -> Bool {
-  identical(job, asked) and if driver.has_read_right(asked) { answer.are_origins(asked, drifters) }
+spec fn is_answer(asked: Job, map: Origins) -> Bool {
+  if driver.has_read_right(asked) { answer.is_right_map(asked, map) }
 }
 
 fn run(options: Options) {
@@ -136,15 +136,11 @@ fn run(options: Options) {
 
   // Both maps are drawn from the drifters that an unbroken run ends with.
   claim before Workspace.save_picture(_, svg) {
-    any picture.svg(job, drifters) returned drawn {
-      drawn == svg and is_answer(asked, job, drifters)
-    }
+    any picture.svg(map) returned drawn { drawn == svg and is_answer(asked, map) }
   }
 
   claim before io.write_stdout(text) {
-    any origins.report(job, drifters) returned drawn {
-      drawn.bytes == text and is_answer(asked, job, drifters)
-    }
+    any origins.report(map) returned drawn { drawn.bytes == text and is_answer(asked, map) }
   }
 
   claim if succeeds {
@@ -155,8 +151,9 @@ fn run(options: Options) {
   model = Model(job.grid)
   folder = Workspace.open(options.folder.path(), job, () => model.start(job.seed))
   traced = driver.run(folder, model, options.verbose)
-  folder.save_picture(picture.svg(job, traced.drifters))
-  io.write_stdout(origins.report(job, traced.drifters))
+  map = Origins.of_drifters(job.found, job.steps, traced.drifters)
+  folder.save_picture(picture.svg(map))
+  io.write_stdout(origins.report(map))
 }
 
 fn explain(problem: Problem) -> (u8, Text) {

@@ -43,9 +43,10 @@ fn file_names() -> List<Text> {
 // The map is too coarse to show every slip, so this compares the drifters themselves too.
 fn expect_right_answer(job: Job, result: CommandResult) {
   expected = plain_trace(job)
+  map = Origins.of_drifters(job.found, job.steps, expected.drifters)
   expect result.exit_code == 0
-  expect result.stdout == origins.report(job, expected.drifters)
-  expect scenarios.read_file("sea/origins.svg") == picture.svg(job, expected.drifters)
+  expect result.stdout == origins.report(map)
+  expect scenarios.read_file("sea/origins.svg") == picture.svg(map)
   expect file_names() == ["origins.svg", "snapshot-0", "trace"]
   saved = main_host().run_function(() => {
     Workspace.open("sea", job, () => panic("the starting state is there")).load_trace()

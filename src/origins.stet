@@ -1,6 +1,24 @@
-// Turns the finished trace's drifters into a map of likely origins.
+// Turns the counts of drifters into a map of likely origins.
+import ./binomial { StepCount }
 import ./chart { Point }
-import ./job { Job }
+import ./ocean
+import ./tally { Tally }
+
+// All that a map shows.
+pub data Origins { title: Text, found: Point, tally: Tally }
+
+// The map of where the drifters are, this many steps before they were found.
+pub fn Origins.of_drifters(found: Point, age: StepCount, drifters: [Point]) -> Origins {
+  title = "Where the debris found at {place(found)} was {duration(age)} earlier"
+  Origins { title, found, tally: Tally.of(drifters) }
+}
+
+fn place(point: Point) -> Text { "{point.x} km east, {point.y} km north" }
+fn days(steps: StepCount) -> F64 { F64(steps * ocean.step_seconds) / 86_400.0 }
+
+fn duration(steps: StepCount) -> Text {
+  if days(steps) == 1.0 { "1 day" } else { "{days(steps)} days" }
+}
 
 // The number of drifters in each tile of the chart, row by row from the southwest.
 pub type Tiles {
@@ -9,15 +27,18 @@ pub type Tiles {
   pub readonly counts: List<Int>,
 }
 
-// Each of these divides both sides of the chart.
+// Each of these divides both sides of the chart, and is a whole number of a tally's squares.
 pub type TileSide = Int where it is 20 | 40 | 80
 
-pub fn Tiles.new(width_km: TileSide, height_km: TileSide, drifters: [Point]) -> Tiles {
-  // Every drifter is counted, and only once.
-  claim result.counts.sum() == drifters.size
+pub fn Tiles.new(width_km: TileSide, height_km: TileSide, counted: Tally) -> Tiles {
+  // Every count is in a tile, and only one.
+  claim result.counts.sum() == counted.counts.sum()
 
   var counts = List.filled((chart.width_km / width_km) * (chart.height_km / height_km), 0)
-  for drifter in drifters { counts[tile_of(drifter, width_km, height_km)] += 1 }
+  for square, count in counted.counts {
+    counts[tile_of(tally.southwest_corner(square), width_km, height_km)] += count
+  }
+
   Tiles { width_km, height_km, counts }
 }
 
@@ -36,7 +57,7 @@ pub fn Tiles.center(self, tile: Int) -> Point {
   }
 }
 
-// Together with the bands above it, a band has at least this share of the drifters.
+// Together with the bands above it, a band has at least this share of the counts.
 pub table Band | percent: Int | symbol: Str {
   likeliest    | 50           | "@"
   likely       | 80           | "o"
@@ -57,8 +78,8 @@ pub fn Tiles.bands(self) -> List<Band?> {
   @counts.map(count => band_of_count.get(count))
 }
 
-fn drawing(found: Point, drifters: [Point]) -> Text {
-  tiles = Tiles(20, 40, drifters)  // A character is about twice as tall as it's wide.
+fn drawing(found: Point, counted: Tally) -> Text {
+  tiles = Tiles(20, 40, counted)  // A character is about twice as tall as it's wide.
   bands = tiles.bands()
   border = "+{"-".repeat(tiles.columns())}+\n"
   var text = copy border
@@ -80,30 +101,22 @@ fn drawing(found: Point, drifters: [Point]) -> Text {
   text + border
 }
 
-fn likeliest_squares(drifters: [Point]) -> Text {
-  tiles = Tiles(80, 80, drifters)
+fn likeliest_squares(counted: Tally) -> Text {
+  tiles = Tiles(80, 80, counted)
   ranked = List.filled_by(tiles.counts.size, tile => tile).sorted_by(tile => -tiles.counts[tile])
   var text = "The likeliest 80 km squares:\n"
   for tile in ranked.first_items(5) {
     if tiles.counts[tile] == 0 { break }
-    percent = 100.0 * F64(tiles.counts[tile]) / F64(drifters.size)
-    center = tiles.center(tile)
-    text.add(
-      "{percent.to_fixed(1).pad_start(7)}%  around {center.x} km east, {center.y} km north\n"
-    )
+    percent = 100.0 * F64(tiles.counts[tile]) / F64(tiles.counts.sum())
+    text.add("{percent.to_fixed(1).pad_start(7)}%  around {place(tiles.center(tile))}\n")
   }
 
   text
 }
 
-pub fn title(job: Job) -> Text {
-  days = if job.days() == 1.0 { "1 day" } else { "{job.days()} days" }
-  "Where the debris found at {job.found.x} km east, {job.found.y} km north was {days} earlier"
-}
-
 // Returns the map as text for a terminal.
-pub fn report(job: Job, drifters: [Point]) -> Text {
+pub fn report(map: Origins) -> Text {
   key = Band.all.map(band => "{band.symbol} {band.percent}%").join("  ")
   legend = "X found  # land  Chance that it was within: {key}"
-  "{title(job)}\n{drawing(job.found, drifters)}{legend}\n\n{likeliest_squares(drifters)}"
+  "{map.title}\n{drawing(map.found, map.tally)}{legend}\n\n{likeliest_squares(map.tally)}"
 }

@@ -10,7 +10,7 @@ fn crowds(sizes: [Int]) -> List<Point> {
 
 fn bands_of(sizes: [Int]) -> List<Band?> {
   first = 6 * 18 + 5
-  copy Tiles(80, 80, crowds(sizes)).bands()[first..first + sizes.size]
+  copy Tiles(80, 80, Tally.of(crowds(sizes))).bands()[first..first + sizes.size]
 }
 
 test "a band ends once its share is reached" {
@@ -44,15 +44,15 @@ test "the bands hold their shares, with no more tiles than that takes" (sizes: [
 }
 
 test "the corners of the chart are in the first tile and the last" {
-  tiles = Tiles(20, 40, [Point { x: 0.001, y: 0.001 }, Point { x: 1439.999, y: 959.999 }])
+  corners = [Point { x: 0.001, y: 0.001 }, Point { x: 1439.999, y: 959.999 }]
+  tiles = Tiles(20, 40, Tally.of(corners))
   expect tiles.counts.first() == 1 and tiles.counts.last() == 1
   expect tiles.center(tiles.counts.size - 1) == Point { x: 1430.0, y: 940.0 }
 }
 
 test "the report has north at the top, and ranks the squares" {
   found = Point { x: 700.0, y: 950.0 }
-  job = Job { found, steps: 10, snapshots: 2, grid: :coarse, drifters: 100, seed: 1 }
-  text = report(job, crowds([30, 50, 0, 5, 15]))
+  text = report(Origins.of_drifters(found, 10, crowds([30, 50, 0, 5, 15])))
   lines = text.lines()
   expect lines[0] == "Where the debris found at 700 km east, 950 km north was 2.5 days earlier"
   expect lines[2] == "|###################                X                              ######|"
@@ -68,6 +68,6 @@ test "the report has north at the top, and ranks the squares" {
 }
 
 test "only the five likeliest squares are listed" {
-  lines = likeliest_squares(crowds([1, 2, 3, 4, 5, 10])).lines()
+  lines = likeliest_squares(Tally.of(crowds([1, 2, 3, 4, 5, 10]))).lines()
   expect lines.size == 6 and lines[5] == "    8.0%  around 520 km east, 520 km north"
 }

@@ -1,8 +1,8 @@
 // Draws the map of likely origins as an SVG picture, at one unit to the kilometer.
 import markup
 import ./chart { Point, height_km, width_km }
-import ./job { Job }
-import ./origins { Band, Tiles }
+import ./origins { Band, Origins, Tiles }
+import ./tally { Tally }
 
 const tile_km = 20
 const grid_line_km = 160
@@ -17,8 +17,8 @@ table color(band: Band) -> Str {
 // SVG's y runs down the page.
 fn down(north_km: F64) -> F64 { F64(height_km) - north_km }
 
-fn shaded_tiles(drifters: [Point]) -> List<Html> {
-  tiles = Tiles(tile_km, tile_km, drifters)
+fn shaded_tiles(counted: Tally) -> List<Html> {
+  tiles = Tiles(tile_km, tile_km, counted)
   half = F64(tile_km / 2)
   var shapes = List<Html>()
   for tile, shade in tiles.bands() {
@@ -66,15 +66,15 @@ fn legend_entry(band: Band) -> Html {
     """
 }
 
-pub fn svg(job: Job, drifters: [Point]) -> Text {
-  (found_x, found_y) = (job.found.x, down(job.found.y))
+pub fn svg(map: Origins) -> Text {
+  (found_x, found_y) = (map.found.x, down(map.found.y))
   page: Html = """
     <svg xmlns="http://www.w3.org/2000/svg" viewBox="-70 -70 1560 1130" font-family="sans-serif" font-size="20" fill="#dfe7ef">
     <rect x="-70" y="-70" width="1560" height="1130" fill="#0b1420"/>
-    <text x="0" y="-26" font-size="28">{origins.title(job)}</text>
+    <text x="0" y="-26" font-size="28">{map.title}</text>
     <svg width="{width_km}" height="{height_km}">
     <rect width="{width_km}" height="{height_km}" fill="#12304d"/>
-    <g shape-rendering="crispEdges">{shaded_tiles(drifters)}</g>
+    <g shape-rendering="crispEdges">{shaded_tiles(map.tally)}</g>
     <g fill="#6f8267">{chart.lands.map(land => land_shape(land))}</g>
     </svg>
     {grid_lines()}

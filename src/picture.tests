@@ -1,7 +1,6 @@
 test "a tile and the place of the find are drawn with north at the top" {
   found = Point { x: 700.0, y: 900.0 }
-  job = Job { found, steps: 4, snapshots: 2, grid: :coarse, drifters: 1, seed: 1 }
-  picture = svg(job, [Point { x: 405.0, y: 25.0 }])
+  picture = svg(Origins.of_drifters(found, 4, [Point { x: 405.0, y: 25.0 }]))
   expect picture.contains(`<rect x="400" y="920" width="20" height="20" fill="#ffe08a"`)
   expect picture.count(`width="20"`) == 1
   expect picture.contains(`<circle cx="700" cy="60"`)
@@ -15,7 +14,7 @@ fn one_tile_of_each_band() -> Text {
   }
 
   found = Point { x: 700.0, y: 900.0 }
-  svg(Job { found, steps: 4, snapshots: 2, grid: :coarse, drifters: 100, seed: 1 }, drifters)
+  svg(Origins.of_drifters(found, 4, drifters))
 }
 
 // The color of the first shape whose tag begins like this.

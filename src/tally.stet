@@ -1,4 +1,5 @@
 // Counts drifters by the square of the chart that they're in. Every map is drawn from such counts.
+import bytes { Bytes }
 import ./chart { Point }
 
 pub const square_km = 20
@@ -8,6 +9,20 @@ const squares = columns * (chart.height_km / square_km)
 // The count for each square, row by row from the southwest.
 pub type Tally { pub readonly counts: List<Int> }
   claim @counts.size == squares
+
+pub Tally is Bytes
+
+// A list is saved at the width of its largest number. Ending it with the largest that there is
+// keeps a trace file the same size, however many ages have been counted.
+pub Tally is StandIn {
+  fn stand_in(self) -> List<Int> { @counts + [Int.max_value()] }
+
+  fn from_stand_in(take counts: List<Int>) -> Tally? {
+    if counts.size != squares + 1 { return none }
+    counts.truncate(squares)
+    Tally { counts }
+  }
+}
 
 pub fn Tally.new() -> Tally {
   claim result.counts.all(count => count == 0) and result.counts.sum() == 0
@@ -47,4 +62,11 @@ test "each drifter is added to the square that it's in" (east: u16, north: u16) 
   corner = southwest_corner(tally.counts.find(3) else panic("one square has all three"))
   expect corner.x <= place.x < corner.x + 20.0 and corner.y <= place.y < corner.y + 20.0
   expect tally.counts.sum() == 3
+}
+
+test "a tally is saved at one size, and reads back, up to the most that can be counted" {
+  count = each(1, 256, 65_536, 10_000_000 * 1_000_000_000)
+  tally = Tally { counts: List.filled_by(squares, square => if square == 7 { count } else { 0 }) }
+  expect bytes.encode(tally).size == bytes.encode(Tally()).size
+  expect bytes.try_decode<Tally>(bytes.encode(tally)) == tally
 }

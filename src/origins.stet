@@ -1,16 +1,29 @@
 // Turns the counts of drifters into a map of likely origins.
 import ./binomial { StepCount }
 import ./chart { Point }
+import ./finds { Find, Name }
 import ./ocean
 import ./tally { Tally }
 
-// All that a map shows.
-pub data Origins { title: Text, found: Point, tally: Tally }
+// All that a map shows. It has a name if it's a find's.
+pub data Origins { name: Name?, title: Text, found: Point, tally: Tally }
 
 // The map of where the drifters are, this many steps before they were found.
 pub fn Origins.of_drifters(found: Point, age: StepCount, drifters: [Point]) -> Origins {
   title = "Where the debris found at {place(found)} was {duration(age)} earlier"
-  Origins { title, found, tally: Tally.of(drifters) }
+  Origins { name: none, title, found, tally: Tally.of(drifters) }
+}
+
+pub fn Origins.of_find(find: Find, counted: Tally) -> Origins {
+  ages = if find.youngest == find.oldest {
+    duration(find.oldest)
+  } else {
+    "{days(find.youngest)} to {days(find.oldest)} days"
+  }
+
+  debris = "the debris found at {place(find.found)} on day {days(find.step)}"
+  title = "{find.name}: where {debris} was {ages} earlier"
+  Origins { name: find.name, title, found: find.found, tally: counted }
 }
 
 fn place(point: Point) -> Text { "{point.x} km east, {point.y} km north" }
@@ -120,3 +133,6 @@ pub fn report(map: Origins) -> Text {
   legend = "X found  # land  Chance that it was within: {key}"
   "{map.title}\n{drawing(map.found, map.tally)}{legend}\n\n{likeliest_squares(map.tally)}"
 }
+
+// Returns the maps in order, with an empty line between them.
+pub fn reports(maps: [Origins]) -> Text { maps.map(map => report(map)).join("\n") }

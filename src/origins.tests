@@ -71,3 +71,26 @@ test "only the five likeliest squares are listed" {
   lines = likeliest_squares(Tally.of(crowds([1, 2, 3, 4, 5, 10]))).lines()
   expect lines.size == 6 and lines[5] == "    8.0%  around 520 km east, 520 km north"
 }
+
+fn title_for(step: StepCount, youngest: StepCount, oldest: StepCount) -> Text {
+  find = Find { name: "net", found: Point { x: 300.0, y: 480.0 }, step, youngest, oldest }
+  title = Origins.of_find(find, Tally()).title
+  title.strip_prefix("net: where the debris found at 300 km east, 480 km north ") else title
+}
+
+test title_for {
+  100, 40, 100                  => "on day 25 was 10 to 25 days earlier"
+  41, 40, 40                    => "on day 10.25 was 10 days earlier"
+  4, 4, 4                       => "on day 1 was 1 day earlier"
+  4, 1, 4                       => "on day 1 was 0.25 to 1 days earlier"
+  1_000_000_000, 4, 999_999_999 => "on day 250000000 was 1 to 249999999.75 days earlier"
+}
+
+test "the shares are right with the most counts that a find can have" {
+  var counts = Tally().stand_in()
+  (counts[1800], counts[1804]) = (7_500_000_000_000_000, 2_500_000_000_000_000)
+  counted = Tally.from_stand_in(counts) else panic("there's a count for each square")
+  expect Tiles(20, 20, counted).bands().filter_map(band => band) == [:likeliest, :likely]
+  expect likeliest_squares(counted).lines()[1..]
+    == ["   75.0%  around 40 km east, 520 km north", "   25.0%  around 120 km east, 520 km north"]
+}

@@ -66,12 +66,15 @@ fn legend_entry(band: Band) -> Html {
     """
 }
 
+// About 110 characters fit at the full size, and a long name would push the ages off the edge.
+fn title_size(title: Str) -> Int { 28 * 110 / max(title.size, 110) }
+
 pub fn svg(map: Origins) -> Text {
   (found_x, found_y) = (map.found.x, down(map.found.y))
   page: Html = """
     <svg xmlns="http://www.w3.org/2000/svg" viewBox="-70 -70 1560 1130" font-family="sans-serif" font-size="20" fill="#dfe7ef">
     <rect x="-70" y="-70" width="1560" height="1130" fill="#0b1420"/>
-    <text x="0" y="-26" font-size="28">{map.title}</text>
+    <text x="0" y="-26" font-size="{title_size(map.title)}">{map.title}</text>
     <svg width="{width_km}" height="{height_km}">
     <rect width="{width_km}" height="{height_km}" fill="#12304d"/>
     <g shape-rendering="crispEdges">{shaded_tiles(map.tally)}</g>

@@ -1,3 +1,5 @@
+import ./finds
+
 test "a tile and the place of the find are drawn with north at the top" {
   found = Point { x: 700.0, y: 900.0 }
   picture = svg(Origins.of_drifters(found, 4, [Point { x: 405.0, y: 25.0 }]))
@@ -42,4 +44,12 @@ test "the land, the scale and the title agree with the chart and the job" {
   expect picture.contains(`<text x="1440" y="988" text-anchor="middle">1440</text>`)
   expect picture.contains(`<text x="-10" y="807" text-anchor="end">160</text>`)
   expect picture.contains(">Where the debris found at 700 km east, 900 km north was 1 day earlier<")
+}
+
+test "a find's picture has its title, which is smaller if it's too long to fit" {
+  (name, size) = each(("net", 28), ("abcdefghijklmnopqrstuvwxyz-01239", 24))
+  found = Point { x: 300.0, y: 480.0 }
+  find = finds.Find { name, found, step: 101, youngest: 40, oldest: 100 }
+  title = "{name}: where the debris found at 300 km east, 480 km north on day 25.25 was 10 to 25 days earlier"
+  expect svg(Origins.of_find(find, Tally())).contains("font-size=\"{size}\">{title}</text>")
 }

@@ -4,6 +4,7 @@ import ./binomial { Step }
 import ./job { Job }
 import ./ocean { Model, Ocean }
 import ./plan { Plan }
+import ./progress { Progress }
 import ./trace { Trace }
 import ./workspace { Problem, Workspace }
 
@@ -20,7 +21,7 @@ pub spec fn has_read_right(job: Job) -> Bool {
 }
 
 // Begins the job in this folder, or resumes it, and returns the finished trace.
-pub fn run(folder: Workspace, model: Model, is_verbose: Bool) -> Trace {
+pub fn run(folder: Workspace, model: Model, is_verbose: Bool) -> Progress {
   proved require identical(model, Model(folder.job.grid))
 
   // Whatever survived, all that it saves and returns is what an unbroken run would have.
@@ -35,23 +36,28 @@ pub fn run(folder: Workspace, model: Model, is_verbose: Bool) -> Trace {
   claim if succeeds and has_read_right(folder.job) { is_right_trace(folder.job, result) }
 
   // The steps are consumed one by one, downward from where the saved trace had got to.
-  claim before Trace.consume(_, state) {
+  claim before Progress.consume(_, state) {
     any Workspace.load_trace(_) returned saved {
-      state.step == (saved?.remaining else folder.job.steps) - 1 - Trace.consume.calls.size
+      state.step
+        == (saved?.remaining() else folder.job.end_step()) - 1 - Progress.consume.calls.size
     }
   }
 
   // Each one is saved before the next, and none is left out.
-  claim before Trace.consume(_, _) { Workspace.save_trace.calls.size == Trace.consume.calls.size }
+  claim before Progress.consume(_, _) {
+    Workspace.save_trace.calls.size == Progress.consume.calls.size
+  }
+
   claim before Workspace.save_trace(_, trace) {
-    last Trace.consume(_, state) returned _ and trace.remaining == state.step
+    last Progress.consume(_, state) returned _ and trace.remaining() == state.step
   }
 
   claim if succeeds {
-    result.remaining == 0
-      and Workspace.save_trace.calls.size == Trace.consume.calls.size
+    result.remaining() == folder.job.first_step()
+      and Workspace.save_trace.calls.size == Progress.consume.calls.size
       and any Workspace.load_trace(_) returned saved {
-        Trace.consume.calls.size == (saved?.remaining else folder.job.steps)
+        result.remaining() + Progress.consume.calls.size
+          == (saved?.remaining() else folder.job.end_step())
       }
   }
 
@@ -62,14 +68,15 @@ pub fn run(folder: Workspace, model: Model, is_verbose: Bool) -> Trace {
   claim before log_finish(cost) { cost == Model.state_after.calls.size }
 
   job = folder.job
-  var traced = folder.load_trace() else Trace(job.found, job.drifters, job.steps, job.seed)
-  var schedule = plan_from_survivors(folder, traced.remaining), forward_steps = 0
-  while schedule.remaining > 0 {
-    invariant schedule.slots == job.snapshots and schedule.remaining == traced.remaining
+  var traced = folder.load_trace() else Progress(job)
+  var schedule = plan_from_survivors(folder, traced.remaining()), forward_steps = 0
+  while schedule.remaining > schedule.first {
+    invariant schedule.slots == job.snapshots and schedule.remaining == traced.remaining()
+    invariant schedule.first == job.first_step()
     invariant forward_steps == Model.state_after.calls.size
     invariant if has_read_right(job) { is_right_trace(job, traced) }
     invariant any Workspace.load_trace(_) returned saved {
-      traced.remaining + Trace.consume.calls.size == (saved?.remaining else job.steps)
+      traced.remaining() + Progress.consume.calls.size == (saved?.remaining() else job.end_step())
     }
 
     latest = schedule.latest()
@@ -77,7 +84,7 @@ pub fn run(folder: Workspace, model: Model, is_verbose: Bool) -> Trace {
       if latest.slot == 0 { fail Problem.damaged_start }
       Log.line("the snapshot of step {latest.step} has been lost")
       folder.discard(latest.slot)
-      schedule = plan_from_survivors(folder, traced.remaining)
+      schedule = plan_from_survivors(folder, traced.remaining())
       continue
     }
 
@@ -120,15 +127,18 @@ fn load_expected(folder: Workspace, expected: plan.Snapshot) -> Ocean? {
 // Afterward the folder has just the snapshots that the plan does.
 fn plan_from_survivors(folder: Workspace, remaining: Step) -> Plan {
   claim if succeeds {
-    result.slots == folder.job.snapshots and result.remaining == remaining
+    result.slots == folder.job.snapshots
+      and result.first == folder.job.first_step()
+      and result.remaining == remaining
   }
 
   // No survivor makes the plan cost more than one from the starting state alone.
   claim if succeeds {
-    result.forward_steps() <= binomial.forward_steps(remaining, folder.job.snapshots)
+    result.forward_steps()
+      <= binomial.forward_steps_down_to(folder.job.first_step(), remaining, folder.job.snapshots)
   }
 
-  var schedule = Plan(folder.job.snapshots, remaining)
+  var schedule = Plan(folder.job.snapshots, remaining, folder.job.first_step())
   for found in folder.later_slots() {
     if folder.load(found) is some(state) and schedule.adopt(state.step) is some(slot) {
       if slot != found { folder.move_down(found, slot) }
@@ -146,7 +156,7 @@ fn plan_from_survivors(folder: Workspace, remaining: Step) -> Plan {
   }
 
   Log.line(
-    "steps to trace: {remaining}; snapshots at {schedule.kept}; forward steps needed: {schedule.forward_steps()}"
+    "steps to trace: {remaining - schedule.first}; snapshots at {schedule.kept}; forward steps needed: {schedule.forward_steps()}"
   )
   schedule
 }

@@ -3,19 +3,27 @@ import io
 import sim
 import system { FakeDisk }
 import ./chart { Point }
-import ./job { Job }
+import ./finds
+import ./job { Job, Lone }
 
 with Fs, Disk, FileInfo, FileControl = FakeDisk.new(), Log = system.FakeLog.new()
 
 fn small_job(steps: binomial.StepCount, snapshots: binomial.SlotCount) -> Job {
-  Job { found: Point { x: 300.0, y: 480.0 }, steps, snapshots, grid: :coarse, drifters: 3, seed: 7 }
+  lone = Lone { found: Point { x: 300.0, y: 480.0 }, steps }
+  Job { debris: :lone(lone), snapshots, grid: :coarse, drifters: 3, seed: 7 }
+}
+
+// It consumes steps 7 down to 2, and neither find drifts through step 4.
+fn finds_job(snapshots: binomial.SlotCount) -> Job {
+  listed = finds.parse("net 300 480 4 1 2\nraft 620 380 8 2 3") catch _ { panic("they're valid") }
+  Job { debris: :finds(listed), snapshots, grid: :coarse, drifters: 3, seed: 7 }
 }
 
 fn open_job(path: Path, job: Job) -> Workspace {
   Workspace.open(path, job, () => Model(job.grid).start(job.seed))
 }
 
-fn run_job(path: Path, job: Job) -> Trace { run(open_job(path, job), Model(job.grid), true) }
+fn run_job(path: Path, job: Job) -> Progress { run(open_job(path, job), Model(job.grid), true) }
 
 // Each kind gets a simulation of its own, since one for them all only tries a sample of its faults.
 // These are all the kinds that apply here. main.tests mixes them.
@@ -38,7 +46,7 @@ fn snapshots_on_disk() -> Int {
 
 test "whatever fails, there are never too many snapshots" {
   set_time_limit(120s)
-  job = small_job(6, each(1, 3))
+  job = each(small_job(6, 1), small_job(6, 3), finds_job(3))
   always(
     () => snapshots_on_disk() <= job.snapshots,
     () => {
@@ -51,7 +59,7 @@ test "whatever fails, there are never too many snapshots" {
 
 test "whatever fails, the starting state stays as it is" {
   set_time_limit(120s)
-  job = small_job(5, 2)
+  job = each(small_job(5, 2), finds_job(2))
   _ = open_job("sea", job)
   start = io.read("sea/snapshot-0")
   always(
@@ -59,7 +67,7 @@ test "whatever fails, the starting state stays as it is" {
     () => {
       run_with_faults(job)
 
-      expect run_job("sea", job).remaining == 0
+      expect run_job("sea", job).remaining() == job.first_step()
     },
   )
 }
@@ -73,7 +81,7 @@ const most_changes = 60
 // `simulate` only cuts the power in a scene, where the disk can't be watched.
 test "a power cut at any change loses no consumed step, and keeps the limit and the start" {
   set_time_limit(120s)
-  job = small_job(6, each(1, 3))
+  job = each(small_job(6, 1), small_job(6, 3), finds_job(3))
   expected = run_job("unbroken", job)
   expect Disk.changes_tried <= most_changes
   Log.lines.clear()
@@ -91,12 +99,13 @@ test "a power cut at any change loses no consumed step, and keeps the limit and 
       }
 
       // The cut may have come between saving a step and logging it.
-      remaining = open_job("sea", job).load_trace()?.remaining else job.steps
-      expect job.steps - remaining - consumed is 0 | 1
+      remaining = open_job("sea", job).load_trace()?.remaining() else job.end_step()
+      expect job.end_step() - remaining - consumed is 0 | 1
 
       Log.lines.clear()
       expect run_job("sea", job) == expected
-      expect consumed_steps() == List.filled_by(remaining, step => step).reversed()
+      expect consumed_steps()
+        == List.filled_by(remaining, step => step)[job.first_step()..].reversed()
     },
   )
 
@@ -109,7 +118,7 @@ fn logged_cost() -> Int {
 
 // The forward steps that an unbroken run has yet to take, just after it has consumed this step.
 fn cost_left_after(job: Job, step: Step) -> Int {
-  var schedule = Plan(job.snapshots, job.steps)
+  var schedule = Plan(job.snapshots, job.end_step(), job.first_step())
   while schedule.remaining > step {
     while schedule.next_snapshot() is not none {}
     _ = schedule.finish_step()
@@ -120,10 +129,10 @@ fn cost_left_after(job: Job, step: Step) -> Int {
 
 // The failed change ends the run, and leaves the earlier ones as a kill would.
 test "a run that's stopped at any change loses none of the work behind its saved trace" {
-  job = small_job(6, 3)
+  job = each(small_job(6, 3), finds_job(3))
   Fs.failing_changes = [each(0..=most_changes)]
   _ = run_job("sea", job) catch io.Error(_) {
-    remaining = open_job("sea", job).load_trace()?.remaining else job.steps
+    remaining = open_job("sea", job).load_trace()?.remaining() else job.end_step()
     resumed = run_job("sea", job)
     expect logged_cost() <= cost_left_after(job, remaining)
     resumed
@@ -142,7 +151,7 @@ fn state_at(job: Job, step: Step) -> Ocean {
 }
 
 test "any survivors lead to the same trace" (survivors: [Survivor; 3]) {
-  job = small_job(8, 4)
+  job = each(small_job(8, 4), finds_job(4))
   folder = open_job("sea", job)
   for index, survivor in survivors {
     match survivor {
@@ -160,16 +169,16 @@ test "any survivors lead to the same trace" (survivors: [Survivor; 3]) {
 // The trace may have been removed or put back from a copy, so it needn't go with the snapshots.
 test "wherever the trace has got to, survivors never make a run cost more" {
   set_time_limit(120s)
-  job = small_job(9, 3)
+  job = each(small_job(9, 3), finds_job(3))
   folder = open_job("sea", job)
-  for slot in 1..job.snapshots { folder.store(slot, state_at(job, each(0..job.steps))) }
-  remaining = each(0..=job.steps)
-  var traced = Trace(job.found, job.drifters, job.steps, job.seed)
-  for step in reverse remaining..job.steps { traced.consume(state_at(job, step)) }
-  if remaining < job.steps { folder.save_trace(traced) }
+  for slot in 1..job.snapshots { folder.store(slot, state_at(job, each(0..job.end_step()))) }
+  remaining = each(job.first_step()..=job.end_step())
+  var traced = Progress(job)
+  for step in reverse remaining..job.end_step() { traced.consume(state_at(job, step)) }
+  if remaining < job.end_step() { folder.save_trace(traced) }
 
   resumed = always(() => snapshots_on_disk() <= 3, () => run(folder, Model(job.grid), false))
-  expect logged_cost() <= binomial.forward_steps(remaining, job.snapshots)
+  expect logged_cost() <= binomial.forward_steps_down_to(job.first_step(), remaining, job.snapshots)
   expect resumed == run_job("unbroken", job)
   expect io.list_names("sea") == ["snapshot-0", "trace"]
 }

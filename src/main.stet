@@ -9,7 +9,8 @@ import ./answer
 import ./binomial { SlotCount, StepCount }
 import ./chart { Point }
 import ./driver
-import ./job { Job }
+import ./finds
+import ./job { Job, Lone }
 import ./ocean { Grid, Model }
 import ./origins { Origins }
 import ./picture
@@ -25,7 +26,7 @@ claim before io.Folder.rename(_, from, to, _, _) {
 
 claim before io.Folder.save(_, name, _, _, _) { name != workspace.start_name }
 
-// Every file that's made is the trace, the picture, or a snapshot in one of the slots that the
+// Every file that's made is the trace, a picture, or a snapshot in one of the slots that the
 // command line allows. `workspace.allowed_slots_are_few` turns that into a count of files.
 claim before io.Folder.create_new(_, name, _, _, _) { is_in_allowed_slot(name) }
 claim before io.Folder.rename(_, _, name, _, _) { is_in_allowed_slot(name) }
@@ -33,7 +34,7 @@ claim before io.Folder.rename(_, _, name, _, _) { is_in_allowed_slot(name) }
 claim before io.Folder.save_new(_, name, _, _, _) { name == workspace.start_name }
 
 claim before io.Folder.save(_, name, _, _, _) {
-  name == workspace.trace_name or name == workspace.picture_name
+  name == workspace.trace_name or any find: finds.Name? { name == workspace.picture_name(find) }
 }
 
 spec fn is_in_allowed_slot(name: Str) -> Bool {
@@ -98,8 +99,9 @@ Options is cli.Cli {
 }
 
 spec fn asks_for(options: Options, job: Job) -> Bool {
-  (job.found.x, job.found.y) == (F64(options.east), F64(options.north))
-    and (job.steps, job.snapshots, job.grid) == (options.steps, options.snapshots, options.grid)
+  job.debris is :lone(lone)
+    and (lone.found.x, lone.found.y) == (F64(options.east), F64(options.north))
+    and (lone.steps, job.snapshots, job.grid) == (options.steps, options.snapshots, options.grid)
     and (job.drifters, job.seed) == (options.drifters, options.seed)
 }
 
@@ -107,8 +109,7 @@ fn Options.job(self) -> Job {
   claim asks_for(self, result)
 
   Job {
-    found: Point { x: F64(@east), y: F64(@north) },
-    steps: @steps,
+    debris: :lone(Lone { found: Point { x: F64(@east), y: F64(@north) }, steps: @steps }),
     snapshots: @snapshots,
     grid: @grid,
     drifters: @drifters,
@@ -117,12 +118,17 @@ fn Options.job(self) -> Job {
 }
 
 fn options_for(job: Job) -> Text {
-  "--east {job.found.x} --north {job.found.y} --steps {job.steps} --snapshots {job.snapshots}"
-    + " --grid {job.grid.name} --drifters {job.drifters} --seed {job.seed}"
+  debris = match job.debris {
+    :lone(lone) => "--east {lone.found.x} --north {lone.found.y} --steps {lone.steps}"
+    :finds(_) => "--finds FILE"
+  }
+
+  "{debris} --snapshots {job.snapshots} --grid {job.grid.name} --drifters {job.drifters}"
+    + " --seed {job.seed}"
 }
 
-spec fn is_answer(asked: Job, map: Origins) -> Bool {
-  if driver.has_read_right(asked) { answer.is_right_map(asked, map) }
+spec fn is_answer(asked: Job, maps: [Origins]) -> Bool {
+  if driver.has_read_right(asked) { answer.are_right_maps(asked, maps) }
 }
 
 fn run(options: Options) {
@@ -134,26 +140,37 @@ fn run(options: Options) {
     identical(job, asked) and state.step == 0 and answer.is_right_state(asked, state)
   }
 
-  // Both maps are drawn from the drifters that an unbroken run ends with.
-  claim before Workspace.save_picture(_, svg) {
-    any picture.svg(map) returned drawn { drawn == svg and is_answer(asked, map) }
-  }
+  // The pictures and the reports are drawn from the counts that an unbroken run ends with.
+  claim never uses Workspace.save_picture except [save_pictures]
+  claim before save_pictures(_, maps) { is_answer(asked, maps) }
 
   claim before io.write_stdout(text) {
-    any origins.report(map) returned drawn { drawn.bytes == text and is_answer(asked, map) }
+    any origins.reports(maps) returned drawn { drawn.bytes == text and is_answer(asked, maps) }
   }
 
-  claim if succeeds {
-    Workspace.save_picture returned _ and io.write_stdout returned _
-  }
+  claim if succeeds { save_pictures returned _ and io.write_stdout returned _ }
 
   job = options.job()
   model = Model(job.grid)
   folder = Workspace.open(options.folder.path(), job, () => model.start(job.seed))
-  traced = driver.run(folder, model, options.verbose)
-  map = Origins.of_drifters(job.found, job.steps, traced.drifters)
-  folder.save_picture(picture.svg(map))
-  io.write_stdout(origins.report(map))
+  maps = driver.run(folder, model, options.verbose).maps(job)
+  save_pictures(folder, maps)
+  io.write_stdout(origins.reports(maps))
+}
+
+fn save_pictures(folder: Workspace, maps: [Origins]) {
+  // Each map is saved in turn, under its own name.
+  claim before Workspace.save_picture(_, name, svg) {
+    maps.get(Workspace.save_picture.calls.size) is some(map)
+      and name == map.name
+      and svg == picture.svg(map)
+  }
+
+  claim if succeeds {
+    Workspace.save_picture.calls.size == maps.size and Workspace.save_picture never failed
+  }
+
+  for map in maps { folder.save_picture(map.name, picture.svg(map)) }
 }
 
 fn explain(problem: Problem) -> (u8, Text) {

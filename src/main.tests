@@ -7,15 +7,17 @@ import ./trace { Trace }
 
 fn with_tool(scene: fn()) { scenarios.run(main, autostart: false, scene) }
 
+fn lone_at(x: F64, y: F64, steps: StepCount) -> job.Debris {
+  :lone(Lone { found: Point { x, y }, steps })
+}
+
 fn small_job(steps: StepCount, snapshots: SlotCount) -> Job {
-  Job {
-    found: Point { x: 300.0, y: 480.0 },
-    steps,
-    snapshots,
-    grid: :coarse,
-    drifters: 20,
-    seed: 7,
-  }
+  Job { debris: lone_at(300.0, 480.0, steps), snapshots, grid: :coarse, drifters: 20, seed: 7 }
+}
+
+fn lone_of(job: Job) -> Lone {
+  :lone(lone) = job.debris else panic("the job has no finds")
+  lone
 }
 
 fn command_for(job: Job) -> Text { "sea {options_for(job)}" }
@@ -24,13 +26,13 @@ fn command_for(job: Job) -> Text { "sea {options_for(job)}" }
 fn plain_trace(job: Job) -> Trace {
   model = Model(job.grid)
   var states: List<ocean.Ocean> = [model.start(job.seed)]
-  for step in 1..job.steps {
+  for step in 1..job.end_step() {
     var next = states[step - 1]
     next.advance_to(model, step)
     states.push(next)
   }
 
-  var traced = Trace(job.found, job.drifters, job.steps, job.seed)
+  var traced = Trace(lone_of(job).found, job.drifters, job.end_step(), job.seed)
   for state in reverse states { traced.consume(state) }
   traced
 }
@@ -43,7 +45,7 @@ fn file_names() -> List<Text> {
 // The map is too coarse to show every slip, so this compares the drifters themselves too.
 fn expect_right_answer(job: Job, result: CommandResult) {
   expected = plain_trace(job)
-  map = Origins.of_drifters(job.found, job.steps, expected.drifters)
+  map = Origins.of_drifters(lone_of(job).found, job.end_step(), expected.drifters)
   expect result.exit_code == 0
   expect result.stdout == origins.report(map)
   expect scenarios.read_file("sea/origins.svg") == picture.svg(map)
@@ -52,7 +54,7 @@ fn expect_right_answer(job: Job, result: CommandResult) {
     Workspace.open("sea", job, () => panic("the starting state is there")).load_trace()
   })
 
-  expect saved == expected
+  expect saved == :lone(expected)
 }
 
 fn consumed_steps(log: Str) -> List<Int> {
@@ -64,25 +66,25 @@ test "any number of snapshots gives the plain answer, at the binomial cost" with
   with_tool(() => {
     result = run_command("{command_for(job)} -v")
     expect_right_answer(job, result)
-    expect consumed_steps(result.stderr) == List.filled_by(job.steps, step => step).reversed()
-    cost = binomial.forward_steps(job.steps, job.snapshots)
+    expect consumed_steps(result.stderr) == List.filled_by(job.end_step(), step => step).reversed()
+    cost = binomial.forward_steps(job.end_step(), job.snapshots)
     expect result.stderr.ends_with("forward steps in this run: {cost}\n")
   })
 }
 
 test "each option reaches the job, whatever its size" with scenarios {
-  found = Point { x: 1200.0, y: 700.0 }
+  debris = lone_at(1200.0, 700.0, 2)
   seed: u64 = each(0, 0xfedc_ba98_7654_3210)
-  job = Job { found, steps: 2, snapshots: 2, grid: each(:coarse, :medium), drifters: 300, seed }
+  job = Job { debris, snapshots: 2, grid: each(:coarse, :medium), drifters: 300, seed }
   with_tool(() => expect_right_answer(job, run_command(command_for(job))))
 }
 
 test "a folder is refused if any one option differs" with scenarios {
   job = small_job(2, 2)
   other = each(
-    Job { ..job, found: Point { x: 301.0, y: 480.0 } },
-    Job { ..job, found: Point { x: 300.0, y: 481.0 } },
-    Job { ..job, steps: 3 },
+    Job { ..job, debris: lone_at(301.0, 480.0, 2) },
+    Job { ..job, debris: lone_at(300.0, 481.0, 2) },
+    Job { ..job, debris: lone_at(300.0, 480.0, 3) },
     Job { ..job, snapshots: 1 },
     Job { ..job, grid: :medium },
     Job { ..job, drifters: 21 },
@@ -198,7 +200,7 @@ test "a run that's killed after every step still finishes, with no step wasted" 
   signal = each(unix.SignalKind.kill, :term, :int)
   with_tool(() => {
     var log = ""
-    for step in reverse 1..job.steps {
+    for step in reverse 1..job.end_step() {
       process = start_and_reach(job, step)
       process.signal(signal)
       expect process.wait_for_exit(1s) != 0
@@ -233,7 +235,7 @@ test "a trace that's removed late in a job is made again at no more than a new j
     result = run_command(command_for(job))
     expect_right_answer(job, result)
     cost = result.stderr.words().last()?.to_int() else panic("the log ends with the cost")
-    expect cost <= binomial.forward_steps(job.steps, job.snapshots)
+    expect cost <= binomial.forward_steps(job.end_step(), job.snapshots)
   })
 }
 

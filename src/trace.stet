@@ -6,7 +6,9 @@ import ./binomial { Step, StepCount }
 import ./chart { Point }
 import ./ocean { Ocean }
 
-pub type DrifterCount = Int where 1 <= it <= 10_000_000
+pub const max_drifters = 10_000_000
+
+pub type DrifterCount = Int where 1 <= it <= max_drifters
 
 const moves_per_step = 2
 const move_seconds = F64(ocean.step_seconds / moves_per_step)

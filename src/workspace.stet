@@ -2,48 +2,32 @@
 //
 // Each snapshot is written straight into its numbered slot, with no temporary copy. So the limit on
 // snapshots is a limit on slot numbers, and holds wherever a kill falls.
-import bytes { Bytes }
 import file_changes
 import file_trees
 import io
 import ./binomial { SlotCount }
+import ./contents
+import ./finds { Name }
 import ./job { Job }
 import ./ocean { Ocean }
-import ./sealed
-import ./trace { Trace }
+import ./progress { Progress }
 
 const snapshot_prefix = "snapshot-"
 pub const start_name = "snapshot-0"
 pub const trace_name = "trace"
-pub const picture_name = "origins.svg"
 
 // A run that has just been killed may take a moment to let go of the folder.
 const lock_wait = 2s
-
-// Each file names its job, so that one from another folder is never used.
-data SavedOcean { job: Job, state: Ocean }
-data SavedTrace { job: Job, trace: Trace }
-
-SavedOcean is Bytes { is_saved = true }
-SavedTrace is Bytes { is_saved = true }
-
-// What's saved reads back bit for bit, so a resumed run has just what the killed one had.
-pub proof fn saved_files_read_back(job: Job, state: Ocean, trace: Trace) {
-  claim identical(
-    sealed.decode<SavedOcean>(sealed.encode(SavedOcean { job, state })),
-    some(SavedOcean { job, state }),
-  )
-  claim identical(
-    sealed.decode<SavedTrace>(sealed.encode(SavedTrace { job, trace })),
-    some(SavedTrace { job, trace }),
-  )
-}
 
 pub type Problem = not_folder | in_use | not_ours | other_job(Job) | damaged_start | damaged_trace
 
 pub type Workspace { pub readonly job: Job, folder: io.Folder, lock: io.Lock }
 
 fn slot_name(slot: Int) -> Text { "{snapshot_prefix}{slot}" }
+
+pub fn picture_name(find: Name?) -> Text {
+  if find is some(name) { "origins-{name}.svg" } else { "origins.svg" }
+}
 
 expect slot_name(0) == start_name
 expect not file_trees.is_unfinished(start_name)  // So removing leftover drafts never removes it.
@@ -109,17 +93,16 @@ pub fn Workspace.open(path: Path, job: Job, make_start: fn() -> Ocean) -> Worksp
 
 fn save_start(folder: io.Folder, job: Job, state: Ocean) {
   claim before io.Folder.save_new(_, name, file, _, durable) {
-    name == start_name and durable and file == sealed.encode(SavedOcean { job, state })
+    name == start_name and durable and file == contents.state_file(job, state)
   }
 
-  folder.save_new(start_name, sealed.encode(SavedOcean { job, state }))
+  folder.save_new(start_name, contents.state_file(job, state))
 }
 
 fn is_clutter(name: Str) -> Bool { name == "lost+found" or file_trees.is_unfinished(name) }
 
 fn read_job(folder: io.Folder) -> Job {
-  start = sealed.decode<SavedOcean>(folder.read(start_name)) else fail Problem.damaged_start
-  start.job
+  contents.job_in(folder.read(start_name)) else fail Problem.damaged_start
 }
 
 // A file that can't be read may be fine, so only a missing one gives none.
@@ -131,16 +114,12 @@ fn read_if_there(folder: io.Folder, name: Str) -> List<u8>? {
 pub fn Workspace.load(self, slot: Int) -> Ocean? {
   claim if succeeds and result is some(state) {
     any io.Folder.read(_, name, _) returned file {
-      name == slot_name(slot)
-        and sealed.decode<SavedOcean>(file) is some(saved)
-        and saved.job == @job
-        and identical(saved.state, state)
+      name == slot_name(slot) and identical(contents.state_in(file, @job), some(state))
     }
   }
 
-  saved = try sealed.decode<SavedOcean>(try read_if_there(@folder, slot_name(slot)))
-  if saved.job != @job or saved.state.grid != @job.grid { return none }
-  saved.state
+  state = try contents.state_in(try read_if_there(@folder, slot_name(slot)), @job)
+  if state.grid == @job.grid { state } else { none }
 }
 
 // Writes into an empty slot. It doesn't sync, since a snapshot that a power cut spoils is
@@ -148,14 +127,14 @@ pub fn Workspace.load(self, slot: Int) -> Ocean? {
 pub fn Workspace.store(self, slot: Int, state: Ocean) {
   proved require 0 < slot < @job.snapshots
   claim before io.Folder.create_new(_, name, _, _, _) { name == slot_name(slot) }
-  claim before io.File.add(_, file) { file == sealed.encode(SavedOcean { job: @job, state }) }
+  claim before io.File.add(_, file) { file == contents.state_file(@job, state) }
   claim io.File.add.calls.size <= 1
 
   // A write that fails is reported. On a full disk, the run would otherwise crawl on without it.
   claim if succeeds { io.File.add returned _ and io.File.close returned _ }
 
   file = @folder.create_new(slot_name(slot), replacing: none)
-  file.add(sealed.encode(SavedOcean { job: @job, state }))
+  file.add(contents.state_file(@job, state))
   file.close()
 }
 
@@ -191,14 +170,12 @@ fn later_slot_named(name: Str) -> LaterSlot? {
 }
 
 // Returns none if no step has been consumed yet.
-pub fn Workspace.load_trace(self) -> Trace? {
+pub fn Workspace.load_trace(self) -> Progress? {
   claim before io.Folder.read(_, name, _) { name == trace_name }
   claim if succeeds {
     if result is some(trace) {
       any io.Folder.read(_, _, _) returned file {
-        sealed.decode<SavedTrace>(file) is some(saved)
-          and saved.job == @job
-          and identical(saved.trace, trace)
+        identical(contents.trace_in(file, @job), some(trace))
       }
     } else {
       io.Folder.read failed io.Error { reason: :missing, .. }
@@ -206,26 +183,27 @@ pub fn Workspace.load_trace(self) -> Trace? {
   }
 
   file = try read_if_there(@folder, trace_name)
-  saved = sealed.decode<SavedTrace>(file) else fail Problem.damaged_trace
-  if saved.job != @job { fail Problem.damaged_trace }
-  saved.trace
+  contents.trace_in(file, @job) else fail Problem.damaged_trace
 }
 
-// This is the moment that a step is consumed: the drifters and the count of remaining steps are
-// replaced together, and have reached the disk when it returns.
-pub fn Workspace.save_trace(self, trace: Trace) {
+// This is the moment that a step is consumed: the drifters, any tallies and the count of remaining
+// steps are replaced together, and have reached the disk when it returns.
+pub fn Workspace.save_trace(self, trace: Progress) {
   claim before io.Folder.save(_, name, file, _, durable) {
-    name == trace_name and durable and file == sealed.encode(SavedTrace { job: @job, trace })
+    name == trace_name and durable and file == contents.trace_file(@job, trace)
   }
 
   claim if succeeds { io.Folder.save returned _ }
 
-  @folder.save(trace_name, sealed.encode(SavedTrace { job: @job, trace }))
+  @folder.save(trace_name, contents.trace_file(@job, trace))
 }
 
-pub fn Workspace.save_picture(self, svg: Str) {
-  claim before io.Folder.save(_, name, file, _, _) { name == picture_name and file == svg.bytes }
+pub fn Workspace.save_picture(self, find: Name?, svg: Str) {
+  claim before io.Folder.save(_, name, file, _, _) {
+    name == picture_name(find) and file == svg.bytes
+  }
+
   claim if succeeds { io.Folder.save returned _ }
 
-  @folder.save(picture_name, svg)
+  @folder.save(picture_name(find), svg)
 }

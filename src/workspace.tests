@@ -1,12 +1,12 @@
 import system { FakeDisk }
 import ./chart { Point }
+import ./job { Lone }
 
 with Fs, Disk, FileInfo, FileControl = FakeDisk.new()
 
 fn job_with(seed: u64) -> Job {
   Job {
-    found: Point { x: 700.0, y: 400.0 },
-    steps: 9,
+    debris: :lone(Lone { found: Point { x: 700.0, y: 400.0 }, steps: 9 }),
     snapshots: 12,
     grid: :coarse,
     drifters: 3,
@@ -30,7 +30,7 @@ test "snapshots and the trace are there for the next run" {
   expect first.load_trace() is none
   for slot in [10, 2, 1] { first.store(slot, state_at(u8(slot))) }
   first.discard(1)
-  traced = Trace(Point { x: 700.0, y: 400.0 }, 3, 9, 1)
+  traced = Progress(job_with(1))
   first.save_trace(traced)
   _ = take first
 
@@ -54,7 +54,7 @@ test "another job's files aren't used" {
   ours = open_job("ours", 1)
   theirs = open_job("theirs", 2)
   theirs.store(1, state_at(1))
-  theirs.save_trace(Trace(Point { x: 700.0, y: 400.0 }, 3, 9, 2))
+  theirs.save_trace(Progress(job_with(2)))
   for name in ["snapshot-1", "trace"] { io.copy_file("theirs/{name}", "ours/{name}") }
   expect ours.load(1) is none
   expect ours.load_trace() fails Problem.damaged_trace
@@ -104,7 +104,7 @@ test "a damaged starting state is reported, and left alone" {
 test "a starting state that a killed run left unsynced is made to last" {
   io.make_folders("sea", durable: each(true, false))
   draft = io.create_new("sea/draft", replacing: none)
-  draft.add(sealed.encode(SavedOcean { job: job_with(1), state: state_at(0) }))
+  draft.add(contents.state_file(job_with(1), state_at(0)))
   draft.sync()
   io.rename("sea/draft", "sea/snapshot-0", durable: false)
 

@@ -1,0 +1,118 @@
+// What a snapshot's file and the trace's file hold. Each names its job, so that one from another
+// folder is never used.
+//
+// A job without finds has the layout that it had before there were any, so older folders resume.
+import bytes { Bytes }
+import ./batch { Batch }
+import ./binomial { SlotCount, StepCount }
+import ./chart { Point }
+import ./job { Job, Lone }
+import ./ocean { Grid, Ocean }
+import ./progress { Progress }
+import ./sealed
+import ./trace { DrifterCount, Trace }
+
+data LoneJob {
+  found: Point,
+  steps: StepCount,
+  snapshots: SlotCount,
+  grid: Grid,
+  drifters: DrifterCount,
+  seed: u64,
+} where chart.is_sea(found)
+
+data SavedOcean { job: LoneJob, state: Ocean }
+data SavedTrace { job: LoneJob, trace: Trace }
+data SavedFindsOcean { job: Job, state: Ocean }
+data SavedBatch { job: Job, batch: Batch }
+
+SavedOcean is Bytes { is_saved = true }
+SavedTrace is Bytes { is_saved = true }
+SavedFindsOcean is Bytes { is_saved = true }
+SavedBatch is Bytes { is_saved = true }
+
+// What's saved reads back bit for bit, so a resumed run has just what the killed one had.
+pub proof fn saved_files_read_back(job: Job, state: Ocean, traced: Progress) {
+  claim identical(state_in(state_file(job, state), job), some(state))
+  claim if (job.debris is :lone(_)) == (traced is :lone(_)) {
+    identical(trace_in(trace_file(job, traced), job), some(traced))
+  }
+}
+
+fn lone_job(job: Job) -> LoneJob? {
+  :lone(Lone { found, steps }) = job.debris else return none
+  LoneJob {
+    found,
+    steps,
+    snapshots: job.snapshots,
+    grid: job.grid,
+    drifters: job.drifters,
+    seed: job.seed,
+  }
+}
+
+fn LoneJob.job(self) -> Job {
+  debris = job.Debris.lone(Lone { found: @found, steps: @steps })
+  Job { debris, snapshots: @snapshots, grid: @grid, drifters: @drifters, seed: @seed }
+}
+
+pub fn state_file(job: Job, state: Ocean) -> List<u8> {
+  lone = lone_job(job) else return sealed.encode(SavedFindsOcean { job, state })
+  sealed.encode(SavedOcean { job: lone, state })
+}
+
+// Returns the job that a snapshot belongs to, or none if the file is damaged.
+pub fn job_in(file: [u8]) -> Job? {
+  sealed.decode<SavedOcean>(file)?.job.job() else sealed.decode<SavedFindsOcean>(file)?.job
+}
+
+// Returns none if the file is damaged or another job's.
+pub fn state_in(file: [u8], job: Job) -> Ocean? {
+  claim if result is some(state) {
+    (sealed.decode<SavedOcean>(file) is some(saved)
+        and saved.job.job() == job
+        and identical(saved.state, state))
+      or (sealed.decode<SavedFindsOcean>(file) is some(saved)
+        and saved.job == job
+        and identical(saved.state, state))
+  }
+
+  if job.debris is :lone(_) {
+    saved = try sealed.decode<SavedOcean>(file)
+    if saved.job.job() == job { saved.state } else { none }
+  } else {
+    saved = try sealed.decode<SavedFindsOcean>(file)
+    if saved.job == job { saved.state } else { none }
+  }
+}
+
+pub fn trace_file(job: Job, traced: Progress) -> List<u8> {
+  match traced {
+    :lone(trace) => {
+      lone = lone_job(job) else panic("the trace is this job's")
+      sealed.encode(SavedTrace { job: lone, trace })
+    }
+    :finds(batch) => sealed.encode(SavedBatch { job, batch })
+  }
+}
+
+// Returns none if the file is damaged or another job's.
+pub fn trace_in(file: [u8], job: Job) -> Progress? {
+  claim match result {
+    some(:lone(trace)) => sealed.decode<SavedTrace>(file) is some(saved)
+      and saved.job.job() == job
+      and identical(saved.trace, trace)
+    some(:finds(batch)) => sealed.decode<SavedBatch>(file) is some(saved)
+      and saved.job == job
+      and identical(saved.batch, batch)
+    none => true
+  }
+
+  if job.debris is :lone(_) {
+    saved = try sealed.decode<SavedTrace>(file)
+    if saved.job.job() == job { :lone(take saved.trace) } else { none }
+  } else {
+    saved = try sealed.decode<SavedBatch>(file)
+    if saved.job == job { :finds(take saved.batch) } else { none }
+  }
+}

@@ -40,6 +40,13 @@ pub table Mistake | message: Str {
 
 pub type BadFile = bad_line(number: Int, mistake: Mistake) | no_finds
 
+pub fn BadFile.message(self) -> Text {
+  match self {
+    :bad_line(number, mistake) => "line {number}: {mistake.message}"
+    :no_finds => "the file has no finds"
+  }
+}
+
 // Fails at the first bad line.
 pub fn parse(file: [u8]) -> Finds {
   var finds = List<Find>(), number = 0

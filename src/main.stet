@@ -9,8 +9,8 @@ import ./answer
 import ./binomial { SlotCount, StepCount }
 import ./chart { Point }
 import ./driver
-import ./finds
-import ./job { Job, Lone }
+import ./finds { Finds }
+import ./job { Debris, Job, Lone }
 import ./ocean { Grid, Model }
 import ./origins { Origins }
 import ./picture
@@ -78,43 +78,78 @@ claim never uses files except [
 ]
 
 // Traces drifting debris back to its likely origins. Run the same command again to resume.
+//
+// To trace up to 100 finds in one pass, give --finds a file with a line for each:
+// NAME EAST NORTH STEP YOUNGEST OLDEST
+// It was found STEP steps after the starting state, having drifted for YOUNGEST to OLDEST steps.
+// NAME is 1 to 32 lowercase letters, digits or hyphens, and its picture is origins-NAME.svg.
 data Options {
   folder: cli.File,                 // for the snapshots, the trace and the picture, origins.svg
-  east: u16 = 620,                  // where the debris was found, in km from the chart's west edge
-  north: u16 = 380,                 // and in km from its south edge
-  steps: StepCount = 360,           // how far back to trace, in steps of six hours
+  east: u16?,                       // where it was found, in km from the west edge (620 by default)
+  north: u16?,                      // and in km from its south edge (380 by default)
+  steps: StepCount?,                // how far back to trace, in steps of six hours (360 by default)
+  finds: cli.File?,                 // the finds to trace, in place of --east, --north and --steps
   snapshots: SlotCount = 6,         // the most to have on disk, counting the starting state
   grid: Grid = :medium,             // cells of 60, 15 or 10 km
-  drifters: DrifterCount = 10_000,  // more make a smoother map
+  drifters: DrifterCount = 10_000,  // for each find; more make a smoother map
   seed: u64 = 1,                    // chooses the starting eddies and the drifters' random nudges
   verbose: Bool,                    // log each snapshot and each step
-} where chart.is_sea(Point { x: F64(east), y: F64(north) }), "--east and --north aren't at sea"
+}
+  where finds is none or (east is none and north is none and steps is none),
+    "--finds can't be used with --east, --north or --steps",
+    chart.is_sea(place(east, north)), "--east and --north aren't at sea"
 
 Options is cli.Cli {
   folder as "FOLDER"
   east as "--east KM"
   north as "--north KM"
+  finds as "--finds FILE"
   grid as "--grid"
   verbose as "-v --verbose"
 }
 
+fn place(east: u16?, north: u16?) -> Point {
+  Point { x: F64(east else 620), y: F64(north else 380) }
+}
+
+// What's wrong with the file of finds.
+type BadFinds { message: Text }
+
 spec fn asks_for(options: Options, job: Job) -> Bool {
-  job.debris is :lone(lone)
-    and (lone.found.x, lone.found.y) == (F64(options.east), F64(options.north))
-    and (lone.steps, job.snapshots, job.grid) == (options.steps, options.snapshots, options.grid)
+  (job.snapshots, job.grid) == (options.snapshots, options.grid)
     and (job.drifters, job.seed) == (options.drifters, options.seed)
+    and match job.debris {
+      :lone(lone) => options.finds is none
+        and (lone.found.x, lone.found.y)
+          == (F64(options.east else 620), F64(options.north else 380))
+        and lone.steps == (options.steps else 360)
+      :finds(listed) => options.finds is some(file) and any read_finds(path) returned parsed {
+        path == file.path() and identical(parsed, listed)
+      }
+    }
 }
 
 fn Options.job(self) -> Job {
-  claim asks_for(self, result)
+  claim if succeeds { asks_for(self, result) }
 
-  Job {
-    debris: :lone(Lone { found: Point { x: F64(@east), y: F64(@north) }, steps: @steps }),
-    snapshots: @snapshots,
-    grid: @grid,
-    drifters: @drifters,
-    seed: @seed,
+  debris: Debris = if @finds is some(file) {
+    :finds(read_finds(file.path()))
+  } else {
+    :lone(Lone { found: place(@east, @north), steps: @steps else 360 })
   }
+
+  if not debris.can_have(@drifters) {
+    fail BadFinds {
+      message: "with --drifters {@drifters} for each find, there are over ten million in all",
+    }
+  }
+
+  Job { debris, snapshots: @snapshots, grid: @grid, drifters: @drifters, seed: @seed }
+}
+
+fn read_finds(path: Path) -> Finds {
+  file = workspace.read_input(path) catch e { fail BadFinds { message: "{e}" } }
+  finds.parse(file) catch e { fail BadFinds { message: e.message() } }
 }
 
 fn options_for(job: Job) -> Text {
@@ -131,9 +166,7 @@ spec fn is_answer(asked: Job, maps: [Origins]) -> Bool {
   if driver.has_read_right(asked) { answer.are_right_maps(asked, maps) }
 }
 
-fn run(options: Options) {
-  spec asked = options.job()
-
+fn run(options: Options, asked: Job) {
   // The folder is opened for the job that was asked for, and a new one gets that job's own start.
   claim before Workspace.open(_, job, _) { identical(job, asked) }
   claim before workspace.save_start(_, job, state) {
@@ -150,10 +183,9 @@ fn run(options: Options) {
 
   claim if succeeds { save_pictures returned _ and io.write_stdout returned _ }
 
-  job = options.job()
-  model = Model(job.grid)
-  folder = Workspace.open(options.folder.path(), job, () => model.start(job.seed))
-  maps = driver.run(folder, model, options.verbose).maps(job)
+  model = Model(asked.grid)
+  folder = Workspace.open(options.folder.path(), asked, () => model.start(asked.seed))
+  maps = driver.run(folder, model, options.verbose).maps(asked)
   save_pictures(folder, maps)
   io.write_stdout(origins.reports(maps))
 }
@@ -185,18 +217,27 @@ fn explain(problem: Problem) -> (u8, Text) {
 }
 
 fn main() -> u8 {
-  claim before run(given) {
-    any cli.read<Options>(_, _, _, _, _) returned options { identical(given, options) }
+  claim before run(given, job) {
+    any cli.read<Options>(_, _, _, _, _) returned options {
+      identical(given, options) and asks_for(options, job)
+    }
   }
 
   options = cli.read<Options>("backdrift") catch e { return cli.report(e) }
-  run(options) catch e {
+  run(options, options.job()) catch e {
     (exit_code, message) = match e {
+      BadFinds(bad) => (2, "--finds: {bad.message}")
       Problem(problem) => explain(problem)
       io.Error(failure) => (1, "{failure}")
     }
 
-    return io.report(exit_code, "backdrift: {system.unquoted_line(message)}")
+    Log.line("backdrift: {system.unquoted_line(message)}")
+    if e is Problem(:other_job(job)) and job.debris is :finds(listed) {
+      Log.line("where FILE has these lines:")
+      for find in listed { Log.line(system.unquoted_line(find.line())) }
+    }
+
+    return exit_code
   }
 
   0

@@ -3,6 +3,8 @@ import bytes
 import unix
 import xxh
 import server/scenarios { CommandResult, main_host, run_command, start_command, write_file }
+import ./contents
+import ./tally { Tally }
 import ./trace { Trace }
 
 fn with_tool(scene: fn()) { scenarios.run(main, autostart: false, scene) }
@@ -330,4 +332,100 @@ test "two runs in one folder act as if one ran after the other" with scenarios {
 test "the arithmetic is the same as when this version's files were first saved" {
   places = plain_trace(small_job(4, 1)).drifters.map(drifter => (drifter.x, drifter.y))
   expect xxh.xxh64(bytes.encode(places)) == 18243799394036815661
+}
+
+// They need steps 10 down to 3, and none drifts through step 6.
+const three_finds = "net 300 480 6 1 3\nraft 620 380 11 2 4\ncrate 700 480 10 3 3\n"
+const finds_options = "--finds finds.txt --grid coarse --drifters 20 --seed 7"
+
+fn finds_command(snapshots: SlotCount) -> Text { "sea {finds_options} --snapshots {snapshots}" }
+
+// Traces a find by itself, afresh for each age, with no plan and no disk.
+fn plain_map(find: finds.Find) -> Origins {
+  model = Model(:coarse)
+  var places = List<Point>()
+  for age in find.youngest..=find.oldest {
+    var traced = Trace(find.found, 20, find.step, 7)
+    for step in reverse find.step - age..find.step {
+      var state = model.start(7)
+      state.advance_to(model, step)
+      traced.consume(state)
+    }
+
+    places.extend(traced.drifters)
+  }
+
+  Origins.of_find(find, Tally.of(places))
+}
+
+fn expect_right_maps(file: Str, result: CommandResult) {
+  listed = finds.parse(file) catch _ { panic("they're valid") }
+  maps = listed.map(find => plain_map(find))
+  expect result.exit_code == 0
+  expect result.stdout == maps.map(map => origins.report(map)).join("\n")
+
+  pictures = listed.map(find => "origins-{find.name}.svg")
+  expect file_names() == pictures.sorted() + ["snapshot-0", "trace"]
+  for index, name in pictures {
+    expect scenarios.read_file("sea/{name}") == picture.svg(maps[index])
+  }
+
+  // The maps are too coarse to show every slip, so this compares the counts themselves too.
+  saved = scenarios.read_file_bytes("sea/trace") else panic("the file is there")
+  start = scenarios.read_file_bytes("sea/snapshot-0") else panic("the file is there")
+  job = contents.job_in(start) else panic("it's whole")
+  expect contents.trace_in(saved, job)?.maps(job) == maps
+}
+
+test "finds get their plain maps in one pass, which costs what was forecast" with scenarios {
+  (snapshots, cost) = each((1, 52), (2, 22), (3, 17), (1000, 10))
+  with_tool(() => {
+    write_file("finds.txt", three_finds)
+    result = run_command("{finds_command(snapshots)} -v")
+    expect_right_maps(three_finds, result)
+    expect consumed_steps(result.stderr) == [10, 9, 8, 7, 6, 5, 4, 3]
+    expect result.stderr.starts_with(
+      "steps to trace: 8; snapshots at [0]; forward steps needed: {cost}\n"
+    )
+    expect result.stderr.ends_with("forward steps in this run: {cost}\n")
+  })
+}
+
+test "a find that's as old as the model has the lone job's map, but for its title" with scenarios {
+  with_tool(() => {
+    write_file("finds.txt", "raft 620 380 12 1 2\nnet 300 480 9 9 9")
+    lone = run_command("lone {options_for(small_job(9, 2))}").stdout
+    expect run_command(finds_command(3)).stdout
+      .ends_with(lone.replace("Where", "net: where").replace(" was 2.25", " on day 2.25 was 2.25"))
+  })
+}
+
+test "bad finds are refused, and nothing is made" with scenarios {
+  (options, message) = each(
+    ("--finds missing.txt", `--finds: "missing.txt": no such file or folder`),
+    ("--finds empty.txt", "--finds: the file has no finds"),
+    ("--finds bad.txt", "--finds: line 4: EAST and NORTH aren't at sea"),
+    (
+      "--finds finds.txt --drifters 3333334",
+      "--finds: with --drifters 3333334 for each find, there are over ten million in all",
+    ),
+  )
+
+  with_tool(() => {
+    write_file("finds.txt", three_finds)
+    write_file("empty.txt", "")
+    write_file("bad.txt", three_finds + "hull 560 690 1 1 1\nbad")
+    expect run_command("sea {options}") == refusal(2, message)
+    expect not main_host().run_function(() => io.exists("sea"))
+  })
+}
+
+test "finds can't have a place or steps too, even the default ones" with scenarios {
+  option = each("--east 620", "--north 380", "--steps 360")
+  with_tool(() => {
+    write_file("finds.txt", three_finds)
+    expect run_command("{finds_command(2)} {option}")
+      == refusal(2, "--finds can't be used with --east, --north or --steps (see --help)")
+    expect file_names() == []
+  })
 }

@@ -46,6 +46,12 @@ pub proof fn allowed_slots_are_few(names: [List<u8>], limit: SlotCount) {
   pigeonhole_in_range(names, name => parsed_int(name[snapshot_prefix.size..]) else 0, 0, limit)
 }
 
+// Reads a file that the command line names, which may be a pipe.
+pub fn read_input(path: Path) -> List<u8> {
+  var input = io.reader(path)
+  input.read_all()
+}
+
 // Takes the folder for this run alone, and saves the starting state there if the job is new.
 pub fn Workspace.open(path: Path, job: Job, make_start: fn() -> Ocean) -> Workspace {
   claim if succeeds { identical(result.job, job) }

@@ -191,8 +191,12 @@ test "a kill, a power cut or a bad disk at any point changes nothing in the end"
 
 // Starts a run on a slow disk, and returns once it has consumed this step.
 fn start_and_reach(job: Job, step: Int) -> scenarios.HostProcess {
+  start_command_and_reach(command_for(job), step)
+}
+
+fn start_command_and_reach(command: Str, step: Int) -> scenarios.HostProcess {
   scenarios.set_disk_fault(:slow(10ms))
-  process = start_command("{command_for(job)} -v")
+  process = start_command("{command} -v")
   while not consumed_steps(process.stderr()).has(step) { scenarios.wait(1ms) }
   process
 }
@@ -427,5 +431,121 @@ test "finds can't have a place or steps too, even the default ones" with scenari
     expect run_command("{finds_command(2)} {option}")
       == refusal(2, "--finds can't be used with --east, --north or --steps (see --help)")
     expect file_names() == []
+  })
+}
+
+test "a folder of finds refuses any other job, and gives the original one" with scenarios {
+  (file, options) = each(
+    (three_finds.replace("net", "nets"), finds_command(2)),
+    (three_finds.replace("300", "301"), finds_command(2)),
+    (three_finds.replace("380", "381"), finds_command(2)),
+    (three_finds.replace("10 3 3", "9 3 3"), finds_command(2)),
+    (three_finds.replace("11 2 4", "11 3 4"), finds_command(2)),
+    (three_finds.replace("11 2 4", "11 2 5"), finds_command(2)),
+    (three_finds + "hull 300 480 6 1 3", finds_command(2)),
+    ("net 300 480 6 1 3\nraft 620 380 11 2 4", finds_command(2)),
+    ("raft 620 380 11 2 4\nnet 300 480 6 1 3\ncrate 700 480 10 3 3", finds_command(2)),
+    (three_finds, finds_command(3)),
+    (three_finds, finds_command(2).replace("coarse", "medium")),
+    (three_finds, finds_command(2).replace("drifters 20", "drifters 21")),
+    (three_finds, finds_command(2).replace("seed 7", "seed 8")),
+    (three_finds, command_for(small_job(11, 2))),
+  )
+
+  with_tool(() => {
+    write_file("finds.txt", three_finds.replace(" ", " \t"))
+    _ = run_command(finds_command(2))
+    before = main_host().edit_disk(disk => disk.files.filter((path, _) => path != "finds.txt"))
+
+    write_file("finds.txt", file)
+    original = "--finds FILE --snapshots 2 --grid coarse --drifters 20 --seed 7"
+    message =
+      "the folder has another job; to resume it, use {original}\nwhere FILE has these lines:"
+    expect run_command(options) == refusal(2, "{message}\n{three_finds.trim()}")
+    expect main_host().edit_disk(disk => disk.files.filter((path, _) => path != "finds.txt"))
+      == before
+  })
+}
+
+test "a lone job's folder refuses a find, even the same debris" with scenarios {
+  job = small_job(6, 2)
+  with_tool(() => {
+    _ = run_command(command_for(job))
+    write_file("finds.txt", "net 300 480 6 6 6")
+    expect run_command(finds_command(2))
+      == refusal(2, "the folder has another job; to resume it, use {options_for(job)}")
+  })
+}
+
+test "finished finds give their maps again, whatever their file's name and spacing" with scenarios {
+  with_tool(() => {
+    write_file("finds.txt", three_finds)
+    _ = run_command(finds_command(2))
+    scenarios.remove_file("sea/origins-raft.svg")
+    write_file(
+      "other.txt",
+      "# the same\n" + three_finds.replace(" ", "\t0").replace("\n", "\r\n\n"),
+    )
+    again = run_command(finds_command(2).replace("finds.txt", "other.txt") + " -v")
+    expect_right_maps(three_finds, again)
+    expect again.stderr.lines() == [
+      "steps to trace: 0; snapshots at [0]; forward steps needed: 0",
+      "finished; forward steps in this run: 0",
+    ]
+  })
+}
+
+test "finds that are killed after every step count each age once" with scenarios {
+  command = finds_command(each(1, 2, 3))
+  with_tool(() => {
+    write_file("finds.txt", three_finds)
+    var log = ""
+    for step in reverse 4..=10 {
+      process = start_command_and_reach(command, step)
+      process.signal(:kill)
+      expect process.wait_for_exit(1s) != 0
+      log += process.stderr()
+    }
+
+    last = run_command("{command} -v")
+    expect_right_maps(three_finds, last)
+    expect consumed_steps(log + last.stderr) == [10, 9, 8, 7, 6, 5, 4, 3]
+  })
+}
+
+test "finds resume without the snapshot of their earliest step, or without their trace"
+    with scenarios {
+  path = each("sea/snapshot-1", "sea/trace")
+  with_tool(() => {
+    write_file("finds.txt", three_finds)
+    start_command_and_reach(finds_command(3), 9).signal(:kill)
+    scenarios.remove_file(path)
+    result = run_command(finds_command(3))
+    expect_right_maps(three_finds, result)
+    costs = result.stderr.lines().map(line => line.words().last())
+    expect costs.first() == costs.last()
+  })
+}
+
+test "a kill, a power cut or a bad disk at any point changes no find's map" with scenarios {
+  set_time_limit(120s)
+  file = "net 300 480 3 1 2\nraft 620 380 5 2 3"
+  command = "{finds_command(2)} -v"
+  with_tool(() => {
+    write_file("finds.txt", file)
+    log = simulate(() => run_command(command).stderr + run_command(command).stderr)
+    expect file_names().count(name => not (name.contains("trace") or name.contains(".svg"))) <= 2
+    last = run_command(command)
+    expect_right_maps(file, last)
+    expect_each_step_at_most_once(log + last.stderr)
+  })
+}
+
+test "two runs with finds in one folder act as if one ran after the other" with scenarios {
+  set_time_limit(120s)
+  second = each(finds_command(2), command_for(small_job(3, 2)))
+  with_tool(() => {
+    write_file("finds.txt", "net 300 480 3 1 2")
+    scenarios.check_concurrent(finds_command(2), second, busy: ["another run is using the folder"])
   })
 }

@@ -9,12 +9,12 @@ import subprocess
 import time
 from pathlib import Path
 
-STEPS, SNAPSHOTS = 500, 4
+SNAPSHOTS = 4
 MODIFY, MOVED_FROM, MOVED_TO, CREATE, DELETE, OVERFLOW = 0x2, 0x40, 0x80, 0x100, 0x200, 0x4000
 
 
-def command(folder):
-    options = f"{folder} --steps {STEPS} --snapshots {SNAPSHOTS} --drifters 2000 --verbose"
+def command(folder, job):
+    options = f"{folder} {job} --snapshots {SNAPSHOTS} --drifters 2000 --verbose"
     return [os.environ["PROGRAM"], *options.split()]
 
 
@@ -39,12 +39,12 @@ def changes(watcher):
             data = data[16 + size :]
 
 
-def run_with_kills(folder):
+def run_with_kills(folder, job, last_step):
     """Returns the map, the log of all the runs, and the number of kills."""
     delays, log, kills = random.Random(1), "", 0
     while True:
         run = subprocess.Popen(
-            command(folder), stdout=subprocess.PIPE, stderr=subprocess.PIPE, bufsize=0
+            command(folder, job), stdout=subprocess.PIPE, stderr=subprocess.PIPE, bufsize=0
         )
 
         # Most runs get as far as consuming a step, so that even a slow machine finishes.
@@ -61,37 +61,46 @@ def run_with_kills(folder):
             return output, log, kills
         assert run.returncode == -9, log
         kills += 1
-        if "consumed step 0\n" in log or "steps to trace: 0;" in log:
-            last = subprocess.run(command(folder), check=True, capture_output=True)
+        if f"consumed step {last_step}\n" in log or "steps to trace: 0;" in log:
+            last = subprocess.run(command(folder, job), check=True, capture_output=True)
             return last.stdout, log + last.stderr.decode(), kills
 
 
-expected = subprocess.run(command("unbroken"), check=True, capture_output=True).stdout
-os.mkdir("killed")
-watcher = watch("killed")
-output, log, kills = run_with_kills("killed")
+def check(label, job, steps, pictures):
+    unbroken, killed = f"{label}-unbroken", f"{label}-killed"
+    expected = subprocess.run(command(unbroken, job), check=True, capture_output=True).stdout
+    os.mkdir(killed)
+    watcher = watch(killed)
+    output, log, kills = run_with_kills(killed, job, steps[0])
 
-assert kills >= 5, kills
-assert output == expected
-assert sorted(os.listdir("killed")) == ["origins.svg", "snapshot-0", "trace"]
-for name in os.listdir("killed"):
-    assert Path("killed", name).read_bytes() == Path("unbroken", name).read_bytes(), name
+    assert kills >= 5, kills
+    assert output == expected
+    assert sorted(os.listdir(killed)) == [*pictures, "snapshot-0", "trace"]
+    for name in os.listdir(killed):
+        assert Path(killed, name).read_bytes() == Path(unbroken, name).read_bytes(), name
 
-consumed = [int(step) for step in re.findall(r"consumed step (\d+)\n", log)]
-assert consumed == sorted(set(consumed), reverse=True), consumed
+    consumed = [int(step) for step in re.findall(r"consumed step (\d+)\n", log)]
+    assert consumed == sorted(set(consumed), reverse=True), consumed
+    assert set(consumed) <= set(steps), consumed
 
-snapshots, most, trace_saves = set(), 0, 0
-for kind, name in changes(watcher):
-    assert not (name == "snapshot-0" and name in snapshots), "the starting state was touched"
-    trace_saves += name == "trace" and kind == MOVED_TO
-    if "trace" in name or "origins.svg" in name:
-        continue
-    if kind in (CREATE, MOVED_TO):
-        snapshots.add(name)
-    if kind in (DELETE, MOVED_FROM):
-        snapshots.remove(name)
-    most = max(most, len(snapshots))
+    snapshots, most, trace_saves = set(), 0, 0
+    for kind, name in changes(watcher):
+        assert not (name == "snapshot-0" and name in snapshots), "the starting state was touched"
+        trace_saves += name == "trace" and kind == MOVED_TO
+        if "trace" in name or "origins" in name:
+            continue
+        if kind in (CREATE, MOVED_TO):
+            snapshots.add(name)
+        if kind in (DELETE, MOVED_FROM):
+            snapshots.remove(name)
+        most = max(most, len(snapshots))
 
-assert most == SNAPSHOTS, most
-assert trace_saves == STEPS, trace_saves
-print(f"the same map after {kills} kills")
+    assert most == SNAPSHOTS, most
+    assert trace_saves == len(steps), trace_saves
+    print(f"{label}: the same maps after {kills} kills")
+
+
+check("lone", "--steps 500", range(500), ["origins.svg"])
+
+Path("finds.txt").write_text("net 300 480 250 40 220\nraft 620 380 330 1 150\n")
+check("finds", "--finds finds.txt", range(30, 330), ["origins-net.svg", "origins-raft.svg"])

@@ -29,17 +29,18 @@ pub spec fn is_right_trace(job: Job, progress: Progress) -> Bool {
     :finds(batch) => job.debris is :finds(finds)
       and batch.tracks.size == finds.size
       and every index, track in batch.tracks {
-        is_right_track(setup_of(job), finds[index], track, batch.remaining)
+        identical(track.find, finds[index])
+          and is_right_track(setup_of(job), track, batch.remaining)
       }
   }
 }
 
 // A find's drifters are those of a lone job with its place and step, until they reach its oldest
 // age.
-pub spec fn is_right_track(setup: Setup, find: Find, track: Track, remaining: Step) -> Bool {
+pub spec fn is_right_track(setup: Setup, track: Track, remaining: Int) -> Bool {
+  find = track.find
   step = min(max(remaining, find.step - find.oldest), find.step)
-  identical(track.find, find)
-    and identical(some(track.trace), trace_at(setup, find.found, find.step, step))
+  identical(some(track.trace), trace_at(setup, find.found, find.step, step))
     and identical(some(track.tally), tally_at(setup, find, step))
 }
 

@@ -90,7 +90,7 @@ pub fn forward_steps_down_to(first: Step, length: Step, slots: SlotCount) -> Int
 
   // It costs no more than visiting the whole stretch, or than beginning with a snapshot of `first`.
   claim result <= forward_steps(length, slots)
-  claim if slots >= 2 { result <= first + forward_steps(length - first, slots - 1) }
+  claim if first > 0 and slots >= 2 { result <= first + forward_steps(length - first, slots - 1) }
   claim if first == 0 { result == forward_steps(length, slots) }
 
   if first == length { return 0 }

@@ -66,6 +66,13 @@ test "at any size, a stride splits a stretch that stops early at no extra cost" 
     == split + forward_steps(length - split, slots - 1) + forward_steps_down_to(first, split, slots)
 }
 
+// This is the case of `first == 0` that `forward_steps_down_to` leaves out of its claim.
+test "at any size, one slot fewer is never cheaper" (length: Step, slots: SlotCount) {
+  if slots >= 2 {
+    expect forward_steps(length, slots) <= forward_steps(length, slots - 1)
+  }
+}
+
 test forward_steps_down_to {
   7, 10, 1                    => 24
   9, 10, 3                    => 9

@@ -32,12 +32,32 @@ SavedFindsOcean is Bytes { is_saved = true }
 SavedBatch is Bytes { is_saved = true }
 
 // What's saved reads back bit for bit, so a resumed run has just what the killed one had.
-pub proof fn saved_files_read_back(job: Job, state: Ocean, traced: Progress) {
+pub proof fn states_read_back(job: Job, state: Ocean) {
   claim identical(state_in(state_file(job, state), job), some(state))
-  claim if (job.debris is :lone(_)) == (traced is :lone(_)) {
-    identical(trace_in(trace_file(job, traced), job), some(traced))
-  }
+
+  job_equals_itself(job)
 }
+
+pub proof fn lone_traces_read_back(job: Job, trace: Trace) {
+  require job.debris is :lone(_)
+  claim if trace_file(job, :lone(trace)) returns file {
+    trace_in(file, job) is some(:lone(back)) and identical(back, trace)
+  }
+
+  job_equals_itself(job)
+}
+
+pub proof fn batches_read_back(job: Job, batch: Batch) {
+  require job.debris is :finds(_)
+  claim if trace_file(job, :finds(batch)) returns file {
+    trace_in(file, job) is some(:finds(back)) and identical(back, batch)
+  }
+
+  job_equals_itself(job)
+}
+
+// Its places are at sea, so none of their numbers is a NaN.
+proof fn job_equals_itself(job: Job) { claim job == job }
 
 fn lone_job(job: Job) -> LoneJob? {
   :lone(Lone { found, steps }) = job.debris else return none
@@ -110,9 +130,9 @@ pub fn trace_in(file: [u8], job: Job) -> Progress? {
 
   if job.debris is :lone(_) {
     saved = try sealed.decode<SavedTrace>(file)
-    if saved.job.job() == job { :lone(take saved.trace) } else { none }
+    if saved.job.job() == job { :lone(saved.trace) } else { none }
   } else {
     saved = try sealed.decode<SavedBatch>(file)
-    if saved.job == job { :finds(take saved.batch) } else { none }
+    if saved.job == job { :finds(saved.batch) } else { none }
   }
 }

@@ -1,4 +1,5 @@
 // How far a job's backward trace has got, whichever kind of debris it's for.
+import ./answer { is_right_state, is_right_trace }
 import ./batch { Batch }
 import ./binomial { Step }
 import ./job { Job }
@@ -9,7 +10,7 @@ import ./trace { Trace }
 pub type Progress = lone(Trace) | finds(Batch)
 
 pub fn Progress.new(job: Job) -> Progress {
-  claim result.remaining() == job.end_step()
+  claim result.remaining() == job.end_step() and is_right_trace(job, result)
 
   match job.debris {
     :lone(lone) => :lone(Trace(lone.found, job.drifters, lone.steps, job.seed))
@@ -28,6 +29,9 @@ pub fn Progress.remaining(self) -> Step {
 pub fn Progress.consume(edit self, state: Ocean) {
   proved require state.step == @remaining() - 1
   claim @remaining() == state.step
+  claim every job: Job {
+    if is_right_trace(job, old self) and is_right_state(job, state) { is_right_trace(job, self) }
+  }
 
   match edit self {
     :lone(traced) => traced.consume(state)
@@ -37,6 +41,10 @@ pub fn Progress.consume(edit self, state: Ocean) {
 
 // Returns a finished job's maps, in the order of its finds.
 pub fn Progress.maps(self, job: Job) -> List<Origins> {
+  claim if is_right_trace(job, self) and @remaining() == job.first_step() {
+    answer.are_right_maps(job, result)
+  }
+
   match self {
     :lone(traced) => {
       :lone(lone) = job.debris else panic("the trace is this job's")

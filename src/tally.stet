@@ -39,8 +39,11 @@ pub fn Tally.of(drifters: [Point]) -> Tally {
 }
 
 pub fn Tally.add(edit self, drifters: [Point]) {
-  // Every drifter is counted, and only once.
+  // Every drifter is counted in the square that it's in, and only once.
   claim @counts.sum() == (old @counts).sum() + drifters.size
+  claim every square, count in @counts {
+    count == (old @counts)[square] + drifters.count(drifter => try_square(drifter) == square)
+  }
 
   for drifter in drifters { @counts[square_of(drifter)] += 1 }
 }
@@ -50,6 +53,9 @@ fn square_of(point: Point) -> Int {
   y = point.y.to_int(0, chart.height_km - 1) else panic("the point is on the chart")
   y / square_km * columns + x / square_km
 }
+
+// A claim's closure can only call code that may panic through a function with an optional result.
+fn try_square(point: Point) -> Int? { square_of(point) }
 
 pub fn southwest_corner(square: Int) -> Point {
   Point { x: F64(square % columns * square_km), y: F64(square / columns * square_km) }

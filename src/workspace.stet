@@ -26,6 +26,8 @@ pub type Workspace { pub readonly job: Job, folder: io.Folder, lock: io.Lock }
 fn slot_name(slot: Int) -> Text { "{snapshot_prefix}{slot}" }
 
 pub fn picture_name(find: Name?) -> Text {
+  claim result.starts_with("origins")
+
   if find is some(name) { "origins-{name}.svg" } else { "origins.svg" }
 }
 

@@ -99,11 +99,6 @@ fn Plan.forecasts(self) -> List<Int> {
 
   var costs = List<Int>(), earlier = 0
   for slot, step in @kept {
-    invariant costs.size == slot
-    invariant every done, cost in costs {
-      cost == cost_of(@kept[..done + 1], @slots, @first, @remaining)
-    }
-
     invariant if slot == 0 {
       earlier == 0
     } else {

@@ -28,9 +28,13 @@
   attempt, and the next run makes it again.
 - A find's drifters move as those of a job with its place and `--steps STEP` do. They have age A once
   step STEP − A has been consumed. Steps in which no find drifts are consumed too.
-- Memory and disk use don't grow with the width of a find's range.
+- Memory and disk use don't grow with the width of a find's range. Each step saves every find's
+  drifters and counts, whether or not it's drifting then.
+- No snapshot is taken before step L, so a run that's killed before it gets there starts over.
+- A title of over 110 characters is drawn smaller in its picture, so that it fits.
 - A file of finds that breaks a rule or can't be read is refused before anything is made or changed.
   Its numbers are digits alone, with no sign, and may begin with zeros. A comment needn't be UTF-8.
+  It may be a pipe. It can't be in a new job's folder, which has to be empty.
 - A folder belongs to one job. Other options, even another number of snapshots, are refused with a
   message that gives the original ones, and each original find on a line of its own. The finds and
   their order are part of the job, but their file's name, spacing and comments aren't.
@@ -51,4 +55,4 @@
 - Drifters gather a little along the shore, so the map overstates it: the nearest 5 km by about 15%
   after 90 days, or 40% on the coarse grid.
 - A job has at most a billion steps, so that its cost fits in 64 bits, and ten million drifters
-  in all, which take about 330 MB of memory.
+  in all, which take 330 to 380 MB of memory.

@@ -23,17 +23,45 @@ lists the options, and `--verbose` logs each snapshot and step. Fewer snapshots 
 
 The folder has `snapshot-0`, which is the starting state, the other snapshots in numbered slots, and
 `trace`, which is replaced and synced after each step. The exit code is 1 for a failed or damaged
-file, 2 for a wrong option or folder, and 3 if another run is using the folder.
+file, 2 for a wrong option, folder or file of finds, and 3 if another run is using the folder.
+
+## Many finds in one pass
+`--finds FILE` takes the place of `--east`, `--north` and `--steps`. The file lists 1 to 100 finds, in
+any order, with spaces or tabs between the words. Blank lines and those that begin with `#` are ignored.
+
+    # NAME  EAST NORTH STEP YOUNGEST OLDEST
+    net     300  480   100  40       100
+    buoy-7  620  380   160  40       121
+
+The net was found 100 steps after the starting state, having drifted for 40 to 100 steps. A name is
+unique, and has 1 to 32 lowercase ASCII letters, digits or hyphens. The place has to be at sea, and
+1 ≤ YOUNGEST ≤ OLDEST ≤ STEP ≤ a billion. Each find has `--drifters` drifters, and there can be ten
+million in all.
+
+    tmp/main tmp/beach --finds finds.txt
+
+A find's map counts each drifter once at every age in its range. The reports are printed in the file's
+order, and the pictures are saved as origins-NAME.svg. To resume, give the same finds in the same
+order, with the same options.
+
+The pass consumes steps N − 1 down to L, where N is the latest STEP and L is the least STEP − OLDEST.
+Once it pays, one snapshot is kept at L, so that the steps before it aren't repeated. The trace is
+one size throughout, whatever the ranges: 18 bytes for each drifter, and 28 KB for each find.
 
 ## What's proved
 - **The same map.** Whichever snapshots survived, every state and trace that a run saves is the one
-  that an unbroken run of the job on the command line would have, bit for bit. So are the drifters
-  that both maps are drawn from. That's proved of a run that reads only right states and traces, and
+  that an unbroken run of the job on the command line would have, bit for bit. So are the counts
+  that each report and picture is drawn from. That's proved of a run that reads only right states and traces, and
   what's saved is proved to read back unchanged. So it carries from run to run, as long as any file
   that passes its checksum is one that backdrift saved, in a build with the same arithmetic.
+- **A find's map is its own.** On the same terms, its counts are those of a job with just its place and
+  `--steps STEP`, with each drifter counted exactly once at each age in its range. So they don't depend
+  on kills or on the other finds. Each picture is saved under its find's name. Reading the finds from
+  their file, and which square a place is in, are only tested.
 - **Each step once.** A run consumes the steps one by one, downward from where its saved trace had
-  got to. After each it saves the trace, with a sync, and it doesn't succeed until none is left.
-- **The number of snapshots.** Each file that the program makes is the trace, the picture, or one
+  got to. After each it saves the trace, with a sync, and it only succeeds by stopping at step 0,
+  or with finds at L.
+- **The number of snapshots.** Each file that the program makes is the trace, a picture, or one
   snapshot that's written straight into a slot below the allowed number. So it never has more
   snapshot files than that, even half written. Of the snapshots, the starting state alone begins as
   a draft, which is made after a call that clears earlier drafts, in a folder that was found empty.
@@ -44,11 +72,14 @@ file, 2 for a wrong option or folder, and 3 if another run is using the folder.
 - **A snapshot or a trace is only used** if it has this version's header, the right checksum and this
   job's options.
 - **The cost.** Whichever snapshots survived, a new plan's forecast is no more than the binomial
-  formula gives from the starting state alone. That a run then takes what was forecast, and that it
-  keeps the survivors that help, are only tested. The count of forward steps that a run logs at its
-  end is proved to be the number that it calculated.
+  formula gives from the starting state alone. If L is above 0 and there are two snapshots or more,
+  it's also no more than L plus the formula for the steps from L on, with one snapshot fewer. The same
+  bound at L = 0, that a run then takes what was forecast, and that it keeps the survivors that help,
+  are only tested. The count of forward steps that a run logs at its end is proved to be the number
+  that it calculated.
 - Saving a snapshot only succeeds if its write did. That a failure then stops the run is only tested.
-- No drifter is lost or leaves the sea, and the map's tiles add up to the number of drifters.
+- No drifter is lost or leaves the sea, and a map's tiles add up to the number of drifters, times
+  the number of ages for a find.
 
 The proofs stop at the calls of Stet's file library, so what a kill or a power cut leaves on the disk
 is only tested. So is that a run finishes at all. The unbroken run that they compare with uses the
@@ -63,13 +94,19 @@ check, but not that the model stays stable.
 - **Across kills,** each step is still consumed once, and the map is the same as with every state in
   memory. This is tested with simulated kills, power cuts and disk errors, and with real kills.
 - **The files on disk** never exceed the limit, counting one that's half written, and the starting
-  state stays as it is. For jobs of five or six steps, the tests look after each operation, under
-  every single simulated fault (with `--thorough`). They also cut the power at each change, and watch
-  the real program by inotify.
+  state stays as it is. For jobs of five or six steps, with finds and without, the tests look after
+  each operation, under every single simulated fault (with `--thorough`). They also cut the power at
+  each change, and watch the real program by inotify.
 - **The schedule** costs the least that an exhaustive search finds, up to 150 steps and 9 snapshots,
   and sampled splits of larger jobs are no cheaper. A kill repeats only the forward steps since the
   latest snapshot, and losing snapshots costs at most one more pass. If the trace is removed, the
   plan gives up as many of the latest snapshots as makes it cheapest. It doesn't try other choices.
+  With L above 0, a run costs its forecast and keeps both bounds, for every L up to 70 steps and 6
+  snapshots, but its schedule isn't always the cheapest.
+- **Finds:** the file's rules and messages, the titles, that memory and the trace don't grow with a
+  range, and a job of 100 finds and ten million drifters.
+- **Older folders.** A job without finds writes the same files as before `--finds`, and one that was
+  killed back then still resumes.
 - **The version.** It has to be raised by hand when the arithmetic changes. To catch that, tests pin
   the results on every grid, for jobs of up to 800 steps, for a few steps near the billionth, and
   for one step of ten million drifters.
@@ -77,6 +114,7 @@ check, but not that the model stays stable.
   legends. slow/long.sh runs the model for years, with the built program's path in `PROGRAM`.
 
 ## Where things are
-In src/, binomial and plan make the schedule, driver carries it out, and workspace and sealed keep
-the files. chart, ocean and trace are the simulation, and origins and picture draw the map. answer
-defines the unbroken run for the proofs.
+In src/, binomial and plan make the schedule, driver carries it out, and workspace, contents and
+sealed keep the files. chart, ocean and trace are the simulation. finds reads the file of finds, batch
+traces them together, and progress is either kind of trace. tally counts the drifters, and origins and
+picture draw the maps. answer defines the unbroken run for the proofs.

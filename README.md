@@ -45,8 +45,8 @@ order, and the pictures are saved as origins-NAME.svg. To resume, give the same 
 order, with the same options.
 
 The pass consumes steps N − 1 down to L, where N is the latest STEP and L is the least STEP − OLDEST.
-Once it pays, one snapshot is kept at L, so that the steps before it aren't repeated. The trace is
-one size throughout, whatever the ranges: 18 bytes for each drifter, and 28 KB for each find.
+Once it pays, one snapshot is kept at L, so that the steps before it aren't repeated. Whatever the
+ranges, the trace takes about 18 bytes for each drifter and 28 KB for each find, from the first step on.
 
 ## What's proved
 - **The same map.** Whichever snapshots survived, every state and trace that a run saves is the one

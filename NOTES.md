@@ -1,17 +1,17 @@
 # Notes
 
 ## Open questions
-- **Which line is "the first bad line" when there are too many finds or drifters?** Here the 101st
-  find is a bad line. Too many drifters in all is no line's fault, so it's only reported once every
-  line has passed.
+None.
 
 ## Rules that must always hold
 1. The backward trace consumes every time step exactly once, from the last to the first. With finds,
    those are the steps from N − 1 down to L, where N is the latest STEP and L the least STEP − OLDEST.
 2. With any finds or none, there are never more snapshots on my disk than I allowed, counting one
-   that's being written.
+   that's being written. So a lower number is only remembered once the snapshots beyond it are gone,
+   and a higher one is remembered before it's used.
 3. My starting state is never discarded.
-4. I get the same maps, byte for byte, however often the run is killed.
+4. I get the same maps, byte for byte, however often the run is killed, and whichever numbers of
+   snapshots their runs were given.
 5. A run carries on from what survived, and repeats no more calculation than the binomial schedule
    needs. With finds, that's no more than a job of N steps takes, nor, with two snapshots or more,
    than L plus a job of N − L steps with one snapshot fewer.
@@ -19,6 +19,8 @@
 7. A find's map is the same, byte for byte, whatever other finds share its job.
 8. However often the run is killed, each of a find's drifters is counted exactly once at each age in
    its range.
+9. The number of snapshots that I gave last stays in force, however often the run is killed, until I
+   give another. It counts as given, at the latest, once its run has logged its forecast.
 
 ## Other rules
 - Step k runs from state k to state k + 1, and the trace crosses it with state k's currents.
@@ -35,9 +37,19 @@
 - A file of finds that breaks a rule or can't be read is refused before anything is made or changed.
   Its numbers are digits alone, with no sign, and may begin with zeros. A comment needn't be UTF-8.
   It may be a pipe. It can't be in a new job's folder, which has to be empty.
-- A folder belongs to one job. Other options, even another number of snapshots, are refused with a
-  message that gives the original ones, and each original find on a line of its own. The finds and
-  their order are part of the job, but their file's name, spacing and comments aren't.
+- The 101st find is a bad line. Too many drifters in all is no line's fault, so it's only reported
+  once every line has passed.
+- A folder belongs to one job. Other options are refused with a message that gives the original ones,
+  the number of snapshots that the folder remembers, and each original find on a line of its own. The
+  finds and their order are part of the job, but their file's name, spacing and comments aren't, and
+  nor is the number of snapshots.
+- A run that's refused, or that finds the starting state or the trace damaged, doesn't change the
+  number of snapshots.
+- With a lower number, a run keeps the earliest snapshots that fit. With any new number, it then gives
+  up as many of the latest as makes its plan cheapest. It doesn't try other choices.
+- A changed number is remembered in the file `limit`, which isn't a snapshot. Without that file, the
+  number is the one that the job began with. If it's damaged or another job's, a run without
+  `--snapshots` stops, a run with it replaces the file, and a refusal gives no number.
 - A new job needs a folder that's missing or empty, apart from lost+found and the unfinished saves
   of Stet programs. A run clears abandoned saves out of its folder, whichever program left them.
 - A snapshot that's damaged, missing or another job's is dropped and recomputed, even in mid-run. One

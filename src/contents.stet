@@ -1,12 +1,12 @@
 // What a snapshot's file and the trace's file hold. Each names its job, so that one from another
-// folder is never used.
+// folder is never used. Beside the job is the number of snapshots that its writer was allowed.
 //
 // A job without finds has the layout that it had before there were any, so older folders resume.
 import bytes { Bytes }
 import ./batch { Batch }
 import ./binomial { SlotCount, StepCount }
 import ./chart { Point }
-import ./job { Job, Lone }
+import ./job { Debris, Job, Lone }
 import ./ocean { Grid, Ocean }
 import ./progress { Progress }
 import ./sealed
@@ -21,10 +21,18 @@ data LoneJob {
   seed: u64,
 } where chart.is_sea(found)
 
+data SavedJob {
+  debris: Debris,
+  snapshots: SlotCount,
+  grid: Grid,
+  drifters: DrifterCount,
+  seed: u64,
+} where debris.can_have(drifters)
+
 data SavedOcean { job: LoneJob, state: Ocean }
 data SavedTrace { job: LoneJob, trace: Trace }
-data SavedFindsOcean { job: Job, state: Ocean }
-data SavedBatch { job: Job, batch: Batch }
+data SavedFindsOcean { job: SavedJob, state: Ocean }
+data SavedBatch { job: SavedJob, batch: Batch }
 
 SavedOcean is Bytes { is_saved = true }
 SavedTrace is Bytes { is_saved = true }
@@ -32,24 +40,24 @@ SavedFindsOcean is Bytes { is_saved = true }
 SavedBatch is Bytes { is_saved = true }
 
 // What's saved reads back bit for bit, so a resumed run has just what the killed one had.
-pub proof fn states_read_back(job: Job, state: Ocean) {
-  claim identical(state_in(state_file(job, state), job), some(state))
+pub proof fn states_read_back(job: Job, snapshots: SlotCount, state: Ocean) {
+  claim identical(state_in(state_file(job, snapshots, state), job), some(state))
 
   job_equals_itself(job)
 }
 
-pub proof fn lone_traces_read_back(job: Job, trace: Trace) {
+pub proof fn lone_traces_read_back(job: Job, snapshots: SlotCount, trace: Trace) {
   require job.debris is :lone(_)
-  claim if trace_file(job, :lone(trace)) returns file {
+  claim if trace_file(job, snapshots, :lone(trace)) returns file {
     trace_in(file, job) is some(:lone(back)) and identical(back, trace)
   }
 
   job_equals_itself(job)
 }
 
-pub proof fn batches_read_back(job: Job, batch: Batch) {
+pub proof fn batches_read_back(job: Job, snapshots: SlotCount, batch: Batch) {
   require job.debris is :finds(_)
-  claim if trace_file(job, :finds(batch)) returns file {
+  claim if trace_file(job, snapshots, :finds(batch)) returns file {
     trace_in(file, job) is some(:finds(back)) and identical(back, batch)
   }
 
@@ -59,31 +67,39 @@ pub proof fn batches_read_back(job: Job, batch: Batch) {
 // Its places are at sea, so none of their numbers is a NaN.
 proof fn job_equals_itself(job: Job) { claim job == job }
 
-fn lone_job(job: Job) -> LoneJob? {
+fn lone_job(job: Job, snapshots: SlotCount) -> LoneJob? {
   :lone(Lone { found, steps }) = job.debris else return none
-  LoneJob {
-    found,
-    steps,
-    snapshots: job.snapshots,
-    grid: job.grid,
-    drifters: job.drifters,
-    seed: job.seed,
-  }
+  LoneJob { found, steps, snapshots, grid: job.grid, drifters: job.drifters, seed: job.seed }
 }
 
 fn LoneJob.job(self) -> Job {
-  debris = job.Debris.lone(Lone { found: @found, steps: @steps })
-  Job { debris, snapshots: @snapshots, grid: @grid, drifters: @drifters, seed: @seed }
+  debris = Debris.lone(Lone { found: @found, steps: @steps })
+  Job { debris, grid: @grid, drifters: @drifters, seed: @seed }
 }
 
-pub fn state_file(job: Job, state: Ocean) -> List<u8> {
-  lone = lone_job(job) else return sealed.encode(SavedFindsOcean { job, state })
+fn saved_job(job: Job, snapshots: SlotCount) -> SavedJob {
+  SavedJob { debris: job.debris, snapshots, grid: job.grid, drifters: job.drifters, seed: job.seed }
+}
+
+fn SavedJob.job(self) -> Job {
+  Job { debris: @debris, grid: @grid, drifters: @drifters, seed: @seed }
+}
+
+pub fn state_file(job: Job, snapshots: SlotCount, state: Ocean) -> List<u8> {
+  lone = lone_job(job, snapshots)
+    else return sealed.encode(SavedFindsOcean { job: saved_job(job, snapshots), state })
   sealed.encode(SavedOcean { job: lone, state })
 }
 
-// Returns the job that a snapshot belongs to, or none if the file is damaged.
-pub fn job_in(file: [u8]) -> Job? {
-  sealed.decode<SavedOcean>(file)?.job.job() else sealed.decode<SavedFindsOcean>(file)?.job
+// Returns the job that a snapshot belongs to, and the number of snapshots that was allowed then.
+// Returns none if the file is damaged.
+pub fn job_in(file: [u8]) -> (Job, SlotCount)? {
+  if sealed.decode<SavedOcean>(file) is some(saved) {
+    return (saved.job.job(), saved.job.snapshots)
+  }
+
+  saved = try sealed.decode<SavedFindsOcean>(file)
+  (saved.job.job(), saved.job.snapshots)
 }
 
 // Returns none if the file is damaged or another job's.
@@ -93,7 +109,7 @@ pub fn state_in(file: [u8], job: Job) -> Ocean? {
         and saved.job.job() == job
         and identical(saved.state, state))
       or (sealed.decode<SavedFindsOcean>(file) is some(saved)
-        and saved.job == job
+        and saved.job.job() == job
         and identical(saved.state, state))
   }
 
@@ -102,17 +118,17 @@ pub fn state_in(file: [u8], job: Job) -> Ocean? {
     if saved.job.job() == job { saved.state } else { none }
   } else {
     saved = try sealed.decode<SavedFindsOcean>(file)
-    if saved.job == job { saved.state } else { none }
+    if saved.job.job() == job { saved.state } else { none }
   }
 }
 
-pub fn trace_file(job: Job, traced: Progress) -> List<u8> {
+pub fn trace_file(job: Job, snapshots: SlotCount, traced: Progress) -> List<u8> {
   match traced {
     :lone(trace) => {
-      lone = lone_job(job) else panic("the trace is this job's")
+      lone = lone_job(job, snapshots) else panic("the trace is this job's")
       sealed.encode(SavedTrace { job: lone, trace })
     }
-    :finds(batch) => sealed.encode(SavedBatch { job, batch })
+    :finds(batch) => sealed.encode(SavedBatch { job: saved_job(job, snapshots), batch })
   }
 }
 
@@ -123,7 +139,7 @@ pub fn trace_in(file: [u8], job: Job) -> Progress? {
       and saved.job.job() == job
       and identical(saved.trace, trace)
     some(:finds(batch)) => sealed.decode<SavedBatch>(file) is some(saved)
-      and saved.job == job
+      and saved.job.job() == job
       and identical(saved.batch, batch)
     none => true
   }
@@ -133,6 +149,6 @@ pub fn trace_in(file: [u8], job: Job) -> Progress? {
     if saved.job.job() == job { :lone(saved.trace) } else { none }
   } else {
     saved = try sealed.decode<SavedBatch>(file)
-    if saved.job == job { :finds(saved.batch) } else { none }
+    if saved.job.job() == job { :finds(saved.batch) } else { none }
   }
 }

@@ -1,9 +1,6 @@
 import ./finds
-import ./job { Debris }
 
-fn job_of(debris: Debris) -> Job {
-  Job { debris, snapshots: 2, grid: :coarse, drifters: 3, seed: 1 }
-}
+fn job_of(debris: Debris) -> Job { Job { debris, grid: :coarse, drifters: 3, seed: 1 } }
 
 fn finds_job(file: Str) -> Job {
   job_of(:finds(finds.parse(file) catch _ { panic("they're valid") }))
@@ -18,8 +15,8 @@ test "a file is only read for its own job, with finds or without" {
 
   state = ocean.Model(:coarse).start(1)
   for writer in jobs {
-    (snapshot, traced) = (state_file(writer, state), trace_file(writer, Progress(writer)))
-    expect job_in(snapshot) == writer and job_in(traced) is none
+    (snapshot, traced) = (state_file(writer, 2, state), trace_file(writer, 2, Progress(writer)))
+    expect job_in(snapshot) == (writer, 2) and job_in(traced) is none
     for reader in jobs {
       expect state_in(snapshot, reader) == if reader == writer { state } else { none }
       expect trace_in(traced, reader) == if reader == writer { Progress(writer) } else { none }

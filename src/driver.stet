@@ -71,7 +71,7 @@ pub fn run(folder: Workspace, model: Model, is_verbose: Bool) -> Progress {
   var traced = folder.load_trace() else Progress(job)
   var schedule = plan_from_survivors(folder, traced.remaining()), forward_steps = 0
   while schedule.remaining > schedule.first {
-    invariant schedule.slots == job.snapshots and schedule.remaining == traced.remaining()
+    invariant schedule.slots == folder.snapshots and schedule.remaining == traced.remaining()
     invariant schedule.first == job.first_step()
     invariant forward_steps == Model.state_after.calls.size
     invariant if has_read_right(job) { is_right_trace(job, traced) }
@@ -127,7 +127,7 @@ fn load_expected(folder: Workspace, expected: plan.Snapshot) -> Ocean? {
 // Afterward the folder has just the snapshots that the plan does.
 fn plan_from_survivors(folder: Workspace, remaining: Step) -> Plan {
   claim if succeeds {
-    result.slots == folder.job.snapshots
+    result.slots == folder.snapshots
       and result.first == folder.job.first_step()
       and result.remaining == remaining
   }
@@ -135,10 +135,10 @@ fn plan_from_survivors(folder: Workspace, remaining: Step) -> Plan {
   // No survivor makes the plan cost more than one from the starting state alone.
   claim if succeeds {
     result.forward_steps()
-      <= binomial.forward_steps_down_to(folder.job.first_step(), remaining, folder.job.snapshots)
+      <= binomial.forward_steps_down_to(folder.job.first_step(), remaining, folder.snapshots)
   }
 
-  var schedule = Plan(folder.job.snapshots, remaining, folder.job.first_step())
+  var schedule = Plan(folder.snapshots, remaining, folder.job.first_step())
   for found in folder.later_slots() {
     if folder.load(found) is some(state) and schedule.adopt(state.step) is some(slot) {
       if slot != found { folder.move_down(found, slot) }

@@ -2,36 +2,39 @@
 import io
 import sim
 import system { FakeDisk }
+import ./binomial { SlotCount }
 import ./chart { Point }
 import ./finds
 import ./job { Job, Lone }
 
 with Fs, Disk, FileInfo, FileControl = FakeDisk.new(), Log = system.FakeLog.new()
 
-fn small_job(steps: binomial.StepCount, snapshots: binomial.SlotCount) -> Job {
+fn small_job(steps: binomial.StepCount) -> Job {
   lone = Lone { found: Point { x: 300.0, y: 480.0 }, steps }
-  Job { debris: :lone(lone), snapshots, grid: :coarse, drifters: 3, seed: 7 }
+  Job { debris: :lone(lone), grid: :coarse, drifters: 3, seed: 7 }
 }
 
 // It consumes steps 7 down to 2, and neither find drifts through step 4.
-fn finds_job(snapshots: binomial.SlotCount) -> Job {
+fn finds_job() -> Job {
   listed = finds.parse("net 300 480 4 1 2\nraft 620 380 8 2 3") catch _ { panic("they're valid") }
-  Job { debris: :finds(listed), snapshots, grid: :coarse, drifters: 3, seed: 7 }
+  Job { debris: :finds(listed), grid: :coarse, drifters: 3, seed: 7 }
 }
 
-fn open_job(path: Path, job: Job) -> Workspace {
-  Workspace.open(path, job, () => Model(job.grid).start(job.seed))
+fn open_job(path: Path, job: Job, snapshots: SlotCount) -> Workspace {
+  Workspace.open(path, job, snapshots, () => Model(job.grid).start(job.seed))
 }
 
-fn run_job(path: Path, job: Job) -> Progress { run(open_job(path, job), Model(job.grid), true) }
+fn run_job(path: Path, job: Job, snapshots: SlotCount) -> Progress {
+  run(open_job(path, job, snapshots), Model(job.grid), true)
+}
 
 // Each kind gets a simulation of its own, since one for them all only tries a sample of its faults.
 // These are all the kinds that apply here. main.tests mixes them.
-fn run_with_faults(job: Job) {
+fn run_with_faults(job: Job, snapshots: SlotCount) {
   kind: sim.FaultKind =
     each(:crash, :error, :cut_short, :lost_request, :lost_reply, :late_request, :slow, :outage)
   simulate(only: [kind], () => sim.with_crashes(() => {
-    _ = run_job("sea", job) catch e {
+    _ = run_job("sea", job, snapshots) catch e {
       // A disk that says it's busy while the folder is being locked looks like another run.
       expect e is io.Error(_) | Problem(:in_use)
       return
@@ -46,28 +49,28 @@ fn snapshots_on_disk() -> Int {
 
 test "whatever fails, there are never too many snapshots" {
   set_time_limit(120s)
-  job = each(small_job(6, 1), small_job(6, 3), finds_job(3))
+  (job, snapshots) = each((small_job(6), 1), (small_job(6), 3), (finds_job(), 3))
   always(
-    () => snapshots_on_disk() <= job.snapshots,
+    () => snapshots_on_disk() <= snapshots,
     () => {
-      run_with_faults(job)
+      run_with_faults(job, snapshots)
 
-      expect run_job("sea", job) == run_job("unbroken", job)
+      expect run_job("sea", job, snapshots) == run_job("unbroken", job, snapshots)
     },
   )
 }
 
 test "whatever fails, the starting state stays as it is" {
   set_time_limit(120s)
-  job = each(small_job(5, 2), finds_job(2))
-  _ = open_job("sea", job)
+  (job, snapshots) = each((small_job(5), 2), (finds_job(), 2))
+  _ = open_job("sea", job, snapshots)
   start = io.read("sea/snapshot-0")
   always(
     () => Fs.files.get("sea/snapshot-0") == start,
     () => {
-      run_with_faults(job)
+      run_with_faults(job, snapshots)
 
-      expect run_job("sea", job).remaining() == job.first_step()
+      expect run_job("sea", job, snapshots).remaining() == job.first_step()
     },
   )
 }
@@ -81,17 +84,17 @@ const most_changes = 60
 // `simulate` only cuts the power in a scene, where the disk can't be watched.
 test "a power cut at any change loses no consumed step, and keeps the limit and the start" {
   set_time_limit(120s)
-  job = each(small_job(6, 1), small_job(6, 3), finds_job(3))
-  expected = run_job("unbroken", job)
+  (job, snapshots) = each((small_job(6), 1), (small_job(6), 3), (finds_job(), 3))
+  expected = run_job("unbroken", job, snapshots)
   expect Disk.changes_tried <= most_changes
   Log.lines.clear()
 
   Disk.garbles_torn_writes = true
   Disk.power_loss_after = each(0..=most_changes)
   always(
-    () => snapshots_on_disk() <= job.snapshots,
+    () => snapshots_on_disk() <= snapshots,
     () => {
-      _ = run_job("sea", job) catch io.Error(_) { expected }
+      _ = run_job("sea", job, snapshots) catch io.Error(_) { expected }
       consumed = consumed_steps().size
       Disk.restart(each(0..4))
       if consumed > 0 {
@@ -99,11 +102,11 @@ test "a power cut at any change loses no consumed step, and keeps the limit and 
       }
 
       // The cut may have come between saving a step and logging it.
-      remaining = open_job("sea", job).load_trace()?.remaining() else job.end_step()
+      remaining = open_job("sea", job, snapshots).load_trace()?.remaining() else job.end_step()
       expect job.end_step() - remaining - consumed is 0 | 1
 
       Log.lines.clear()
-      expect run_job("sea", job) == expected
+      expect run_job("sea", job, snapshots) == expected
       expect consumed_steps()
         == List.filled_by(remaining, step => step)[job.first_step()..].reversed()
     },
@@ -117,8 +120,8 @@ fn logged_cost() -> Int {
 }
 
 // The forward steps that an unbroken run has yet to take, just after it has consumed this step.
-fn cost_left_after(job: Job, step: Step) -> Int {
-  var schedule = Plan(job.snapshots, job.end_step(), job.first_step())
+fn cost_left_after(job: Job, snapshots: SlotCount, step: Step) -> Int {
+  var schedule = Plan(snapshots, job.end_step(), job.first_step())
   while schedule.remaining > step {
     while schedule.next_snapshot() is not none {}
     _ = schedule.finish_step()
@@ -129,12 +132,12 @@ fn cost_left_after(job: Job, step: Step) -> Int {
 
 // The failed change ends the run, and leaves the earlier ones as a kill would.
 test "a run that's stopped at any change loses none of the work behind its saved trace" {
-  job = each(small_job(6, 3), finds_job(3))
+  (job, snapshots) = each((small_job(6), 3), (finds_job(), 3))
   Fs.failing_changes = [each(0..=most_changes)]
-  _ = run_job("sea", job) catch io.Error(_) {
-    remaining = open_job("sea", job).load_trace()?.remaining() else job.end_step()
-    resumed = run_job("sea", job)
-    expect logged_cost() <= cost_left_after(job, remaining)
+  _ = run_job("sea", job, snapshots) catch io.Error(_) {
+    remaining = open_job("sea", job, snapshots).load_trace()?.remaining() else job.end_step()
+    resumed = run_job("sea", job, snapshots)
+    expect logged_cost() <= cost_left_after(job, snapshots, remaining)
     resumed
   }
 }
@@ -151,8 +154,8 @@ fn state_at(job: Job, step: Step) -> Ocean {
 }
 
 test "any survivors lead to the same trace" (survivors: [Survivor; 3]) {
-  job = each(small_job(8, 4), finds_job(4))
-  folder = open_job("sea", job)
+  (job, snapshots) = each((small_job(8), 4), (finds_job(), 4))
+  folder = open_job("sea", job, snapshots)
   for index, survivor in survivors {
     match survivor {
       :missing => {}
@@ -162,30 +165,30 @@ test "any survivors lead to the same trace" (survivors: [Survivor; 3]) {
   }
 
   expect always(() => snapshots_on_disk() <= 4, () => run(folder, Model(job.grid), false))
-    == run_job("unbroken", job)
+    == run_job("unbroken", job, snapshots)
   expect io.list_names("sea") == ["snapshot-0", "trace"]
 }
 
 // The trace may have been removed or put back from a copy, so it needn't go with the snapshots.
 test "wherever the trace has got to, survivors never make a run cost more" {
   set_time_limit(120s)
-  job = each(small_job(9, 3), finds_job(3))
-  folder = open_job("sea", job)
-  for slot in 1..job.snapshots { folder.store(slot, state_at(job, each(0..job.end_step()))) }
+  (job, snapshots) = each((small_job(9), 3), (finds_job(), 3))
+  folder = open_job("sea", job, snapshots)
+  for slot in 1..snapshots { folder.store(slot, state_at(job, each(0..job.end_step()))) }
   remaining = each(job.first_step()..=job.end_step())
   var traced = Progress(job)
   for step in reverse remaining..job.end_step() { traced.consume(state_at(job, step)) }
   if remaining < job.end_step() { folder.save_trace(traced) }
 
   resumed = always(() => snapshots_on_disk() <= 3, () => run(folder, Model(job.grid), false))
-  expect logged_cost() <= binomial.forward_steps_down_to(job.first_step(), remaining, job.snapshots)
-  expect resumed == run_job("unbroken", job)
+  expect logged_cost() <= binomial.forward_steps_down_to(job.first_step(), remaining, snapshots)
+  expect resumed == run_job("unbroken", job, snapshots)
   expect io.list_names("sea") == ["snapshot-0", "trace"]
 }
 
 test "a survivor above a gap moves down, and is used" {
-  job = small_job(8, 4)
-  folder = open_job("sea", job)
+  (job, snapshots) = (small_job(8), 4)
+  folder = open_job("sea", job, snapshots)
   state = state_at(job, 6)
   folder.store(3, state)
   expect plan_from_survivors(folder, 8).kept == [0, 6]
@@ -193,30 +196,30 @@ test "a survivor above a gap moves down, and is used" {
 }
 
 test "a spent snapshot that a finished job discards doesn't come back after a power cut" {
-  job = small_job(3, 2)
-  _ = run_job("sea", job)
+  (job, snapshots) = (small_job(3), 2)
+  _ = run_job("sea", job, snapshots)
   io.copy_file("sea/snapshot-0", "sea/snapshot-1")
-  _ = run_job("sea", job)
+  _ = run_job("sea", job, snapshots)
   Disk.restart(0)
   expect io.list_names("sea") == ["snapshot-0", "trace"]
 }
 
 test "a snapshot that can't be read is reported, and kept" {
-  job = small_job(8, 4)
-  _ = open_job("sea", job)
+  (job, snapshots) = (small_job(8), 4)
+  _ = open_job("sea", job, snapshots)
   io.save("sea/snapshot-1", "maybe fine")
   Fs.denied = ["sea/snapshot-1"]
-  expect run_job("sea", job) fails io.Error { reason: :denied, .. }
+  expect run_job("sea", job, snapshots) fails io.Error { reason: :denied, .. }
   expect Fs.files.has("sea/snapshot-1")
 }
 
 test "a disk with no room for a snapshot stops the run, which resumes once there's room" {
-  job = small_job(8, 4)
-  expected = run_job("unbroken", job)
-  _ = open_job("sea", job)
+  (job, snapshots) = (small_job(8), 4)
+  expected = run_job("unbroken", job, snapshots)
+  _ = open_job("sea", job, snapshots)
   Fs.free_bytes = 5000  // That's enough for the trace.
-  expect run_job("sea", job) fails io.Error { reason: :full, .. }
+  expect run_job("sea", job, snapshots) fails io.Error { reason: :full, .. }
   expect not io.exists("sea/trace")
   Fs.free_bytes = 1_000_000
-  expect run_job("sea", job) == expected
+  expect run_job("sea", job, snapshots) == expected
 }

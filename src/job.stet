@@ -1,6 +1,7 @@
 // The question that a run answers. It decides the maps, and never changes once a run has begun.
+// The number of snapshots is no part of it, since that only decides the cost.
 import ./batch
-import ./binomial { SlotCount, Step, StepCount }
+import ./binomial { Step, StepCount }
 import ./chart { Point }
 import ./finds { Finds }
 import ./ocean { Grid }
@@ -8,7 +9,6 @@ import ./trace { DrifterCount }
 
 pub data Job {
   debris: Debris,
-  snapshots: SlotCount,
   grid: Grid,
   drifters: DrifterCount,  // for each find
   seed: u64,

@@ -116,8 +116,7 @@ fn place(east: u16?, north: u16?) -> Point {
 type BadFinds { message: Text }
 
 spec fn asks_for(options: Options, job: Job) -> Bool {
-  (job.snapshots, job.grid) == (options.snapshots, options.grid)
-    and (job.drifters, job.seed) == (options.drifters, options.seed)
+  (job.grid, job.drifters, job.seed) == (options.grid, options.drifters, options.seed)
     and match job.debris {
       :lone(lone) => options.finds is none
         and (lone.found.x, lone.found.y)
@@ -144,7 +143,7 @@ fn Options.job(self) -> Job {
     }
   }
 
-  Job { debris, snapshots: @snapshots, grid: @grid, drifters: @drifters, seed: @seed }
+  Job { debris, grid: @grid, drifters: @drifters, seed: @seed }
 }
 
 fn read_finds(path: Path) -> Finds {
@@ -152,13 +151,13 @@ fn read_finds(path: Path) -> Finds {
   finds.parse(file) catch e { fail BadFinds { message: e.message() } }
 }
 
-fn options_for(job: Job) -> Text {
+fn options_for(job: Job, snapshots: SlotCount) -> Text {
   debris = match job.debris {
     :lone(lone) => "--east {lone.found.x} --north {lone.found.y} --steps {lone.steps}"
     :finds(_) => "--finds FILE"
   }
 
-  "{debris} --snapshots {job.snapshots} --grid {job.grid.name} --drifters {job.drifters}"
+  "{debris} --snapshots {snapshots} --grid {job.grid.name} --drifters {job.drifters}"
     + " --seed {job.seed}"
 }
 
@@ -168,8 +167,11 @@ spec fn is_answer(asked: Job, maps: [Origins]) -> Bool {
 
 fn run(options: Options, asked: Job) {
   // The folder is opened for the job that was asked for, and a new one gets that job's own start.
-  claim before Workspace.open(_, job, _) { identical(job, asked) }
-  claim before workspace.save_start(_, job, state) {
+  claim before Workspace.open(_, job, snapshots, _) {
+    identical(job, asked) and snapshots == options.snapshots
+  }
+
+  claim before workspace.save_start(_, job, _, state) {
     identical(job, asked) and state.step == 0 and answer.is_right_state(asked, state)
   }
 
@@ -184,7 +186,8 @@ fn run(options: Options, asked: Job) {
   claim if succeeds { save_pictures returned _ and io.write_stdout returned _ }
 
   model = Model(asked.grid)
-  folder = Workspace.open(options.folder.path(), asked, () => model.start(asked.seed))
+  folder =
+    Workspace.open(options.folder.path(), asked, options.snapshots, () => model.start(asked.seed))
   maps = driver.run(folder, model, options.verbose).maps(asked)
   save_pictures(folder, maps)
   io.write_stdout(origins.reports(maps))
@@ -210,7 +213,8 @@ fn explain(problem: Problem) -> (u8, Text) {
     :not_folder => (2, "FOLDER has to name a folder, or a place where one can be made")
     :in_use => (3, "another run is using the folder")
     :not_ours => (2, "the folder isn't empty, and has no starting state")
-    :other_job(job) => (2, "the folder has another job; to resume it, use {options_for(job)}")
+    :other_job(job, snapshots) =>
+      (2, "the folder has another job; to resume it, use {options_for(job, snapshots)}")
     :damaged_start => (1, "the starting state is damaged or from another version; use a new folder")
     :damaged_trace => (1, "the file `trace` is damaged or another job's; remove it to trace again")
   }
@@ -232,7 +236,7 @@ fn main() -> u8 {
     }
 
     Log.line("backdrift: {system.unquoted_line(message)}")
-    if e is Problem(:other_job(job)) and job.debris is :finds(listed) {
+    if e is Problem(:other_job(job, _)) and job.debris is :finds(listed) {
       Log.line("where FILE has these lines:")
       for find in listed { Log.line(system.unquoted_line(find.line())) }
     }

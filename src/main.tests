@@ -13,8 +13,8 @@ fn lone_at(x: F64, y: F64, steps: StepCount) -> job.Debris {
   :lone(Lone { found: Point { x, y }, steps })
 }
 
-fn small_job(steps: StepCount, snapshots: SlotCount) -> Job {
-  Job { debris: lone_at(300.0, 480.0, steps), snapshots, grid: :coarse, drifters: 20, seed: 7 }
+fn small_job(steps: StepCount) -> Job {
+  Job { debris: lone_at(300.0, 480.0, steps), grid: :coarse, drifters: 20, seed: 7 }
 }
 
 fn lone_of(job: Job) -> Lone {
@@ -22,7 +22,7 @@ fn lone_of(job: Job) -> Lone {
   lone
 }
 
-fn command_for(job: Job) -> Text { "sea {options_for(job)}" }
+fn command_for(job: Job, snapshots: SlotCount) -> Text { "sea {options_for(job, snapshots)}" }
 
 // Traces a job with every state in memory, and so with no plan and no disk.
 fn plain_trace(job: Job) -> Trace {
@@ -52,11 +52,8 @@ fn expect_right_answer(job: Job, result: CommandResult) {
   expect result.stdout == origins.report(map)
   expect scenarios.read_file("sea/origins.svg") == picture.svg(map)
   expect file_names() == ["origins.svg", "snapshot-0", "trace"]
-  saved = main_host().run_function(() => {
-    Workspace.open("sea", job, () => panic("the starting state is there")).load_trace()
-  })
-
-  expect saved == :lone(expected)
+  saved = scenarios.read_file_bytes("sea/trace") else panic("the file is there")
+  expect contents.trace_in(saved, job) == :lone(expected)
 }
 
 fn consumed_steps(log: Str) -> List<Int> {
@@ -64,12 +61,12 @@ fn consumed_steps(log: Str) -> List<Int> {
 }
 
 test "any number of snapshots gives the plain answer, at the binomial cost" with scenarios {
-  job = small_job(each(1, 2, 11), each(1, 2, 3, 1000))
+  (job, snapshots) = (small_job(each(1, 2, 11)), each(1, 2, 3, 1000))
   with_tool(() => {
-    result = run_command("{command_for(job)} -v")
+    result = run_command("{command_for(job, snapshots)} -v")
     expect_right_answer(job, result)
     expect consumed_steps(result.stderr) == List.filled_by(job.end_step(), step => step).reversed()
-    cost = binomial.forward_steps(job.end_step(), job.snapshots)
+    cost = binomial.forward_steps(job.end_step(), snapshots)
     expect result.stderr.ends_with("forward steps in this run: {cost}\n")
   })
 }
@@ -77,35 +74,35 @@ test "any number of snapshots gives the plain answer, at the binomial cost" with
 test "each option reaches the job, whatever its size" with scenarios {
   debris = lone_at(1200.0, 700.0, 2)
   seed: u64 = each(0, 0xfedc_ba98_7654_3210)
-  job = Job { debris, snapshots: 2, grid: each(:coarse, :medium), drifters: 300, seed }
-  with_tool(() => expect_right_answer(job, run_command(command_for(job))))
+  job = Job { debris, grid: each(:coarse, :medium), drifters: 300, seed }
+  with_tool(() => expect_right_answer(job, run_command(command_for(job, 2))))
 }
 
 test "a folder is refused if any one option differs" with scenarios {
-  job = small_job(2, 2)
+  (job, snapshots) = (small_job(2), 2)
   other = each(
     Job { ..job, debris: lone_at(301.0, 480.0, 2) },
     Job { ..job, debris: lone_at(300.0, 481.0, 2) },
     Job { ..job, debris: lone_at(300.0, 480.0, 3) },
-    Job { ..job, snapshots: 1 },
     Job { ..job, grid: :medium },
     Job { ..job, drifters: 21 },
     Job { ..job, seed: job.seed + (1 << 32) },
   )
 
   with_tool(() => {
-    _ = run_command(command_for(job))
-    expect run_command(command_for(other))
-      == refusal(2, "the folder has another job; to resume it, use {options_for(job)}")
-    expect_right_answer(job, run_command(command_for(job)))
+    _ = run_command(command_for(job, snapshots))
+    message = "the folder has another job; to resume it, use {options_for(job, snapshots)}"
+    expect run_command(command_for(other, snapshots)) == refusal(2, message)
+    expect run_command(command_for(job, 1)) == refusal(2, message)
+    expect_right_answer(job, run_command(command_for(job, snapshots)))
   })
 }
 
 test "a finished job prints its map again, and consumes nothing" with scenarios {
-  job = small_job(5, 2)
+  (job, snapshots) = (small_job(5), 2)
   with_tool(() => {
-    _ = run_command(command_for(job))
-    again = run_command("{command_for(job)} -v")
+    _ = run_command(command_for(job, snapshots))
+    again = run_command("{command_for(job, snapshots)} -v")
     expect_right_answer(job, again)
     expect consumed_steps(again.stderr) == []
   })
@@ -133,7 +130,7 @@ fn refusal(exit_code: Int, message: Str) -> CommandResult {
 }
 
 test "each refusal says what to do" with scenarios {
-  command = command_for(small_job(2, 2))
+  command = command_for(small_job(2), 2)
   with_tool(() => {
     write_file("home/notes", "mine")
     expect run_command("home") == refusal(2, "the folder isn't empty, and has no starting state")
@@ -142,7 +139,7 @@ test "each refusal says what to do" with scenarios {
 
     _ = run_command(command)
     original = "--east 300 --north 480 --steps 2 --snapshots 2 --grid coarse --drifters 20 --seed 7"
-    expect run_command(command_for(small_job(2, 3)))
+    expect run_command(command_for(small_job(2), 3))
       == refusal(2, "the folder has another job; to resume it, use {original}")
 
     write_file("sea/trace", "oops")
@@ -157,7 +154,7 @@ test "each refusal says what to do" with scenarios {
 
 test "a file that can't be read or saved gives exit code 1, and no map" with scenarios {
   path = each("sea/snapshot-0", "sea/trace", "sea/origins.svg")
-  command = command_for(small_job(2, 2))
+  command = command_for(small_job(2), 2)
   with_tool(() => {
     _ = run_command(command)
     scenarios.remove_file(path)
@@ -176,13 +173,13 @@ fn expect_each_step_at_most_once(log: Str) {
 
 test "a kill, a power cut or a bad disk at any point changes nothing in the end" with scenarios {
   set_time_limit(120s)
-  job = small_job(6, 3)
-  command = "{command_for(job)} -v"
+  (job, snapshots) = (small_job(6), 3)
+  command = "{command_for(job, snapshots)} -v"
   with_tool(() => {
     // The second run is there so that faults also fall on a run that's recovering.
     log = simulate(() => run_command(command).stderr + run_command(command).stderr)
     others = file_names().count(name => name.contains("trace") or name.contains("origins.svg"))
-    expect file_names().size - others <= job.snapshots
+    expect file_names().size - others <= snapshots
     last = run_command(command)
     expect_right_answer(job, last)
     expect_each_step_at_most_once(log + last.stderr)
@@ -190,8 +187,8 @@ test "a kill, a power cut or a bad disk at any point changes nothing in the end"
 }
 
 // Starts a run on a slow disk, and returns once it has consumed this step.
-fn start_and_reach(job: Job, step: Int) -> scenarios.HostProcess {
-  start_command_and_reach(command_for(job), step)
+fn start_and_reach(job: Job, snapshots: SlotCount, step: Int) -> scenarios.HostProcess {
+  start_command_and_reach(command_for(job, snapshots), step)
 }
 
 fn start_command_and_reach(command: Str, step: Int) -> scenarios.HostProcess {
@@ -202,29 +199,29 @@ fn start_command_and_reach(command: Str, step: Int) -> scenarios.HostProcess {
 }
 
 test "a run that's killed after every step still finishes, with no step wasted" with scenarios {
-  job = small_job(8, 3)
+  (job, snapshots) = (small_job(8), 3)
   signal = each(unix.SignalKind.kill, :term, :int)
   with_tool(() => {
     var log = ""
     for step in reverse 1..job.end_step() {
-      process = start_and_reach(job, step)
+      process = start_and_reach(job, snapshots, step)
       process.signal(signal)
       expect process.wait_for_exit(1s) != 0
       log += process.stderr()
     }
 
-    last = run_command("{command_for(job)} -v")
+    last = run_command("{command_for(job, snapshots)} -v")
     expect_right_answer(job, last)
     expect consumed_steps(log + last.stderr) == [7, 6, 5, 4, 3, 2, 1, 0]
   })
 }
 
 test "a resumed run starts from the snapshots that it finds" with scenarios {
-  job = small_job(10, 3)
+  (job, snapshots) = (small_job(10), 3)
   with_tool(() => {
     // The whole job takes 15 forward steps, and reaching step 9 took 9 of them.
-    start_and_reach(job, 9).signal(:kill)
-    expect run_command(command_for(job)).stderr.lines() == [
+    start_and_reach(job, snapshots, 9).signal(:kill)
+    expect run_command(command_for(job, snapshots)).stderr.lines() == [
       "steps to trace: 9; snapshots at [0, 4, 7]; forward steps needed: 6",
       "finished; forward steps in this run: 6",
     ]
@@ -233,22 +230,22 @@ test "a resumed run starts from the snapshots that it finds" with scenarios {
 
 test "a trace that's removed late in a job is made again at no more than a new job's cost"
     with scenarios {
-  job = small_job(20, 3)
+  (job, snapshots) = (small_job(20), 3)
   with_tool(() => {
     // By now every slot is taken, by one of the first few steps.
-    start_and_reach(job, 9).signal(:kill)
+    start_and_reach(job, snapshots, 9).signal(:kill)
     scenarios.remove_file("sea/trace")
-    result = run_command(command_for(job))
+    result = run_command(command_for(job, snapshots))
     expect_right_answer(job, result)
     cost = result.stderr.words().last()?.to_int() else panic("the log ends with the cost")
-    expect cost <= binomial.forward_steps(job.end_step(), job.snapshots)
+    expect cost <= binomial.forward_steps(job.end_step(), snapshots)
   })
 }
 
 test "a snapshot that's lost in the middle of a run is recomputed" with scenarios {
-  job = small_job(10, 3)
+  (job, snapshots) = (small_job(10), 3)
   with_tool(() => {
-    process = start_and_reach(job, 9)
+    process = start_and_reach(job, snapshots, 9)
     if each(true, false) {
       write_file("sea/snapshot-1", "oops")
     } else {
@@ -268,9 +265,9 @@ fn copy_file(from: Str, to: Str) {
 
 test "a snapshot that's replaced by another step's in the middle of a run isn't used"
     with scenarios {
-  job = small_job(10, 3)
+  (job, snapshots) = (small_job(10), 3)
   with_tool(() => {
-    process = start_and_reach(job, 9)
+    process = start_and_reach(job, snapshots, 9)
     copy_file(each("sea/snapshot-0", "sea/snapshot-2"), "sea/snapshot-1")
     exit_code = process.wait_for_exit(1m) else panic("it finishes")
     expect process.stderr().contains("the snapshot of step 4 has been lost")
@@ -280,7 +277,7 @@ test "a snapshot that's replaced by another step's in the middle of a run isn't 
 
 test "a starting state that's spoiled in the middle of a run stops it, and is kept" with scenarios {
   with_tool(() => {
-    process = start_and_reach(small_job(10, 3), 9)
+    process = start_and_reach(small_job(10), 3, 9)
     copy_file(each("sea/trace", "sea/snapshot-1"), "sea/snapshot-0")
     spoiled = scenarios.read_file_bytes("sea/snapshot-0")
     expect process.wait_for_exit(1m) == 1 and process.stdout() == ""
@@ -300,7 +297,7 @@ fn make_older(path: Str) {
 }
 
 test "another version's starting state or trace stops the run, and is kept" with scenarios {
-  command = command_for(small_job(2, 2))
+  command = command_for(small_job(2), 2)
   path = each("sea/snapshot-0", "sea/trace")
   with_tool(() => {
     _ = run_command(command)
@@ -313,11 +310,11 @@ test "another version's starting state or trace stops the run, and is kept" with
 }
 
 test "another version's snapshot is recomputed" with scenarios {
-  job = small_job(10, 3)
+  (job, snapshots) = (small_job(10), 3)
   with_tool(() => {
-    start_and_reach(job, 9).signal(:kill)
+    start_and_reach(job, snapshots, 9).signal(:kill)
     make_older("sea/snapshot-1")
-    result = run_command(command_for(job))
+    result = run_command(command_for(job, snapshots))
     expect result.stderr.contains("snapshots at [0, 7];")
     expect_right_answer(job, result)
   })
@@ -325,8 +322,8 @@ test "another version's snapshot is recomputed" with scenarios {
 
 test "two runs in one folder act as if one ran after the other" with scenarios {
   set_time_limit(120s)
-  first = command_for(small_job(3, 2))
-  second = command_for(small_job(each(3, 4), 2))
+  first = command_for(small_job(3), 2)
+  second = command_for(small_job(each(3, 4)), 2)
   with_tool(() => scenarios.check_concurrent(first, second, busy: [
     "another run is using the folder",
   ]))
@@ -334,7 +331,7 @@ test "two runs in one folder act as if one ran after the other" with scenarios {
 
 // If this fails, earlier builds' folders can't be resumed. Raise the version in src/sealed.stet.
 test "the arithmetic is the same as when this version's files were first saved" {
-  places = plain_trace(small_job(4, 1)).drifters.map(drifter => (drifter.x, drifter.y))
+  places = plain_trace(small_job(4)).drifters.map(drifter => (drifter.x, drifter.y))
   expect xxh.xxh64(bytes.encode(places)) == 18243799394036815661
 }
 
@@ -377,7 +374,7 @@ fn expect_right_maps(file: Str, result: CommandResult) {
   // The maps are too coarse to show every slip, so this compares the counts themselves too.
   saved = scenarios.read_file_bytes("sea/trace") else panic("the file is there")
   start = scenarios.read_file_bytes("sea/snapshot-0") else panic("the file is there")
-  job = contents.job_in(start) else panic("it's whole")
+  (job, _) = contents.job_in(start) else panic("it's whole")
   expect contents.trace_in(saved, job)?.maps(job) == maps
 }
 
@@ -398,7 +395,7 @@ test "finds get their plain maps in one pass, which costs what was forecast" wit
 test "a find that's as old as the model has the lone job's map, but for its title" with scenarios {
   with_tool(() => {
     write_file("finds.txt", "raft 620 380 12 1 2\nnet 300 480 9 9 9")
-    lone = run_command("lone {options_for(small_job(9, 2))}").stdout
+    lone = run_command("lone {options_for(small_job(9), 2)}").stdout
     expect run_command(finds_command(3)).stdout
       .ends_with(lone.replace("Where", "net: where").replace(" was 2.25", " on day 2.25 was 2.25"))
   })
@@ -449,7 +446,7 @@ test "a folder of finds refuses any other job, and gives the original one" with 
     (three_finds, finds_command(2).replace("coarse", "medium")),
     (three_finds, finds_command(2).replace("drifters 20", "drifters 21")),
     (three_finds, finds_command(2).replace("seed 7", "seed 8")),
-    (three_finds, command_for(small_job(11, 2))),
+    (three_finds, command_for(small_job(11), 2)),
   )
 
   with_tool(() => {
@@ -468,12 +465,12 @@ test "a folder of finds refuses any other job, and gives the original one" with 
 }
 
 test "a lone job's folder refuses a find, even the same debris" with scenarios {
-  job = small_job(6, 2)
+  (job, snapshots) = (small_job(6), 2)
   with_tool(() => {
-    _ = run_command(command_for(job))
+    _ = run_command(command_for(job, snapshots))
     write_file("finds.txt", "net 300 480 6 6 6")
     expect run_command(finds_command(2))
-      == refusal(2, "the folder has another job; to resume it, use {options_for(job)}")
+      == refusal(2, "the folder has another job; to resume it, use {options_for(job, snapshots)}")
   })
 }
 
@@ -543,7 +540,7 @@ test "a kill, a power cut or a bad disk at any point changes no find's map" with
 
 test "two runs with finds in one folder act as if one ran after the other" with scenarios {
   set_time_limit(120s)
-  second = each(finds_command(2), command_for(small_job(3, 2)))
+  second = each(finds_command(2), command_for(small_job(3), 2))
   with_tool(() => {
     write_file("finds.txt", "net 300 480 3 1 2")
     scenarios.check_concurrent(finds_command(2), second, busy: ["another run is using the folder"])

@@ -19,9 +19,20 @@ pub const trace_name = "trace"
 // A run that has just been killed may take a moment to let go of the folder.
 const lock_wait = 2s
 
-pub type Problem = not_folder | in_use | not_ours | other_job(Job) | damaged_start | damaged_trace
+pub type Problem =
+  | not_folder
+  | in_use
+  | not_ours
+  | other_job(Job, SlotCount)
+  | damaged_start
+  | damaged_trace
 
-pub type Workspace { pub readonly job: Job, folder: io.Folder, lock: io.Lock }
+pub type Workspace {
+  pub readonly job: Job,
+  pub readonly snapshots: SlotCount,  // The most that this run may have on disk.
+  folder: io.Folder,
+  lock: io.Lock,
+}
 
 fn slot_name(slot: Int) -> Text { "{snapshot_prefix}{slot}" }
 
@@ -55,12 +66,17 @@ pub fn read_input(path: Path) -> List<u8> {
 }
 
 // Takes the folder for this run alone, and saves the starting state there if the job is new.
-pub fn Workspace.open(path: Path, job: Job, make_start: fn() -> Ocean) -> Workspace {
-  claim if succeeds { identical(result.job, job) }
+pub fn Workspace.open(
+  path: Path,
+  job: Job,
+  snapshots: SlotCount,
+  make_start: fn() -> Ocean,
+) -> Workspace {
+  claim if succeeds { identical(result.job, job) and result.snapshots == snapshots }
 
   // The starting state is first written as a draft, which counts as a snapshot. That's only done in
   // a folder that has no snapshots, once any earlier draft is gone.
-  claim before save_start(_, _, _) {
+  claim before save_start(_, _, _, _) {
     not save_start called
       and last file_changes.remove_temps(path) returned _
       and any io.Folder.list_names(_, _) returned names { names.all(name => is_clutter(name)) }
@@ -85,31 +101,31 @@ pub fn Workspace.open(path: Path, job: Job, make_start: fn() -> Ocean) -> Worksp
   if is_new {
     if not folder.list_names().all(name => is_clutter(name)) { fail Problem.not_ours }
   } else {
-    saved = read_job(folder)
-    if saved != job { fail Problem.other_job(saved) }
+    (saved, began_with) = read_job(folder)
+    if saved != job or began_with != snapshots { fail Problem.other_job(saved, began_with) }
   }
 
   // This comes before the save, because a half-written starting state counts as a snapshot too.
   _ = file_changes.remove_temps(path)
-  if is_new { save_start(folder, job, make_start()) }
+  if is_new { save_start(folder, job, snapshots, make_start()) }
 
   // An earlier run may have been killed before it synced what this one is about to build on.
   folder.sync()
   io.sync_parent(path)
-  Workspace { job, folder, lock }
+  Workspace { job, snapshots, folder, lock }
 }
 
-fn save_start(folder: io.Folder, job: Job, state: Ocean) {
+fn save_start(folder: io.Folder, job: Job, snapshots: SlotCount, state: Ocean) {
   claim before io.Folder.save_new(_, name, file, _, durable) {
-    name == start_name and durable and file == contents.state_file(job, state)
+    name == start_name and durable and file == contents.state_file(job, snapshots, state)
   }
 
-  folder.save_new(start_name, contents.state_file(job, state))
+  folder.save_new(start_name, contents.state_file(job, snapshots, state))
 }
 
 fn is_clutter(name: Str) -> Bool { name == "lost+found" or file_trees.is_unfinished(name) }
 
-fn read_job(folder: io.Folder) -> Job {
+fn read_job(folder: io.Folder) -> (Job, SlotCount) {
   contents.job_in(folder.read(start_name)) else fail Problem.damaged_start
 }
 
@@ -133,16 +149,16 @@ pub fn Workspace.load(self, slot: Int) -> Ocean? {
 // Writes into an empty slot. It doesn't sync, since a snapshot that a power cut spoils is
 // recomputed, and most are discarded before the kernel would have written them out.
 pub fn Workspace.store(self, slot: Int, state: Ocean) {
-  proved require 0 < slot < @job.snapshots
+  proved require 0 < slot < @snapshots
   claim before io.Folder.create_new(_, name, _, _, _) { name == slot_name(slot) }
-  claim before io.File.add(_, file) { file == contents.state_file(@job, state) }
+  claim before io.File.add(_, file) { file == contents.state_file(@job, @snapshots, state) }
   claim io.File.add.calls.size <= 1
 
   // A write that fails is reported. On a full disk, the run would otherwise crawl on without it.
   claim if succeeds { io.File.add returned _ and io.File.close returned _ }
 
   file = @folder.create_new(slot_name(slot), replacing: none)
-  file.add(contents.state_file(@job, state))
+  file.add(contents.state_file(@job, @snapshots, state))
   file.close()
 }
 
@@ -154,7 +170,7 @@ pub fn Workspace.discard(self, slot: Int) {
 }
 
 pub fn Workspace.move_down(self, from: Int, to: Int) {
-  proved require from > 0 and 0 < to < @job.snapshots
+  proved require from > 0 and 0 < to < @snapshots
   claim before io.Folder.rename(_, old_name, name, _, _) {
     old_name == slot_name(from) and name == slot_name(to)
   }
@@ -198,12 +214,12 @@ pub fn Workspace.load_trace(self) -> Progress? {
 // steps are replaced together, and have reached the disk when it returns.
 pub fn Workspace.save_trace(self, trace: Progress) {
   claim before io.Folder.save(_, name, file, _, durable) {
-    name == trace_name and durable and file == contents.trace_file(@job, trace)
+    name == trace_name and durable and file == contents.trace_file(@job, @snapshots, trace)
   }
 
   claim if succeeds { io.Folder.save returned _ }
 
-  @folder.save(trace_name, contents.trace_file(@job, trace))
+  @folder.save(trace_name, contents.trace_file(@job, @snapshots, trace))
 }
 
 pub fn Workspace.save_picture(self, find: Name?, svg: Str) {

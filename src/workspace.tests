@@ -7,7 +7,6 @@ with Fs, Disk, FileInfo, FileControl = FakeDisk.new()
 fn job_with(seed: u64) -> Job {
   Job {
     debris: :lone(Lone { found: Point { x: 700.0, y: 400.0 }, steps: 9 }),
-    snapshots: 12,
     grid: :coarse,
     drifters: 3,
     seed,
@@ -22,7 +21,7 @@ fn state_at(step: u8) -> Ocean {
 }
 
 fn open_job(path: Path, seed: u64) -> Workspace {
-  Workspace.open(path, job_with(seed), () => state_at(0))
+  Workspace.open(path, job_with(seed), 12, () => state_at(0))
 }
 
 test "snapshots and the trace are there for the next run" {
@@ -34,7 +33,8 @@ test "snapshots and the trace are there for the next run" {
   first.save_trace(traced)
   _ = take first
 
-  second = Workspace.open("sea", job_with(1), () => panic("the starting state is made only once"))
+  second =
+    Workspace.open("sea", job_with(1), 12, () => panic("the starting state is made only once"))
   expect second.later_slots() == [2, 10]
   expect second.load(0) == state_at(0) and second.load(2) == state_at(2)
   expect second.load(1) is none
@@ -64,7 +64,7 @@ test "a folder is refused while it's in use, or if it isn't this job's" {
   first = open_job("sea", 1)
   expect open_job("sea", 1) fails Problem.in_use
   _ = take first
-  expect open_job("sea", 2) fails Problem.other_job(_)
+  expect open_job("sea", 2) fails Problem.other_job(_, _)
 
   io.make_folders("home")
   io.save("home/trace", "mine")
@@ -104,7 +104,7 @@ test "a damaged starting state is reported, and left alone" {
 test "a starting state that a killed run left unsynced is made to last" {
   io.make_folders("sea", durable: each(true, false))
   draft = io.create_new("sea/draft", replacing: none)
-  draft.add(contents.state_file(job_with(1), state_at(0)))
+  draft.add(contents.state_file(job_with(1), 12, state_at(0)))
   draft.sync()
   io.rename("sea/draft", "sea/snapshot-0", durable: false)
 

@@ -1,5 +1,5 @@
-// What a snapshot's file and the trace's file hold. Each names its job, so that one from another
-// folder is never used. Beside the job is the number of snapshots that its writer was allowed.
+// What the files of a snapshot, the trace and the limit hold. Each names its job, so that another
+// job's is never used. Beside the job is the number of snapshots that its writer was allowed.
 //
 // A job without finds has the layout that it had before there were any, so older folders resume.
 import bytes { Bytes }
@@ -33,11 +33,13 @@ data SavedOcean { job: LoneJob, state: Ocean }
 data SavedTrace { job: LoneJob, trace: Trace }
 data SavedFindsOcean { job: SavedJob, state: Ocean }
 data SavedBatch { job: SavedJob, batch: Batch }
+data SavedLimit { job: SavedJob }
 
 SavedOcean is Bytes { is_saved = true }
 SavedTrace is Bytes { is_saved = true }
 SavedFindsOcean is Bytes { is_saved = true }
 SavedBatch is Bytes { is_saved = true }
+SavedLimit is Bytes { is_saved = true }
 
 // What's saved reads back bit for bit, so a resumed run has just what the killed one had.
 pub proof fn states_read_back(job: Job, snapshots: SlotCount, state: Ocean) {
@@ -151,4 +153,14 @@ pub fn trace_in(file: [u8], job: Job) -> Progress? {
     saved = try sealed.decode<SavedBatch>(file)
     if saved.job.job() == job { :finds(saved.batch) } else { none }
   }
+}
+
+pub fn limit_file(job: Job, snapshots: SlotCount) -> List<u8> {
+  sealed.encode(SavedLimit { job: saved_job(job, snapshots) })
+}
+
+// Returns none if the file is damaged or another job's.
+pub fn limit_in(file: [u8], job: Job) -> SlotCount? {
+  saved = try sealed.decode<SavedLimit>(file)
+  if saved.job.job() == job { saved.job.snapshots } else { none }
 }

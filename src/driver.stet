@@ -70,6 +70,11 @@ pub fn run(folder: Workspace, model: Model, is_verbose: Bool) -> Progress {
   job = folder.job
   var traced = folder.load_trace() else Progress(job)
   var schedule = plan_from_survivors(folder, traced.remaining()), forward_steps = 0
+
+  // The folder now keeps to both the old number of snapshots and the new, so a kill may leave
+  // either.
+  folder.save_limit()
+  log_forecast(schedule)
   while schedule.remaining > schedule.first {
     invariant schedule.slots == folder.snapshots and schedule.remaining == traced.remaining()
     invariant schedule.first == job.first_step()
@@ -85,6 +90,7 @@ pub fn run(folder: Workspace, model: Model, is_verbose: Bool) -> Progress {
       Log.line("the snapshot of step {latest.step} has been lost")
       folder.discard(latest.slot)
       schedule = plan_from_survivors(folder, traced.remaining())
+      log_forecast(schedule)
       continue
     }
 
@@ -114,6 +120,12 @@ pub fn run(folder: Workspace, model: Model, is_verbose: Bool) -> Progress {
   traced
 }
 
+fn log_forecast(schedule: Plan) {
+  Log.line(
+    "steps to trace: {schedule.remaining - schedule.first}; snapshots at {schedule.kept}; forward steps needed: {schedule.forward_steps()}"
+  )
+}
+
 fn log_finish(forward_steps: Int) {
   Log.line("finished; forward steps in this run: {forward_steps}")
 }
@@ -123,8 +135,8 @@ fn load_expected(folder: Workspace, expected: plan.Snapshot) -> Ocean? {
   if state.step == expected.step { state } else { none }
 }
 
-// Keeps the snapshots that are whole and still of use, and closes the gaps between their slots.
-// Afterward the folder has just the snapshots that the plan does.
+// Keeps the snapshots that are whole, still of use and within the limit, and closes the gaps
+// between their slots. Afterward the folder has just the snapshots that the plan does.
 fn plan_from_survivors(folder: Workspace, remaining: Step) -> Plan {
   claim if succeeds {
     result.slots == folder.snapshots
@@ -155,8 +167,5 @@ fn plan_from_survivors(folder: Workspace, remaining: Step) -> Plan {
     folder.discard(slot)
   }
 
-  Log.line(
-    "steps to trace: {remaining - schedule.first}; snapshots at {schedule.kept}; forward steps needed: {schedule.forward_steps()}"
-  )
   schedule
 }

@@ -26,20 +26,25 @@ claim before io.Folder.rename(_, from, to, _, _) {
 
 claim before io.Folder.save(_, name, _, _, _) { name != workspace.start_name }
 
-// Every file that's made is the trace, a picture, or a snapshot in one of the slots that the
-// command line allows. `workspace.allowed_slots_are_few` turns that into a count of files.
+// Every file that's made is the trace, the limit, a picture, or a snapshot in one of the slots that
+// this run is allowed. `workspace.allowed_slots_are_few` turns that into a count of files.
 claim before io.Folder.create_new(_, name, _, _, _) { is_in_allowed_slot(name) }
 claim before io.Folder.rename(_, _, name, _, _) { is_in_allowed_slot(name) }
 
 claim before io.Folder.save_new(_, name, _, _, _) { name == workspace.start_name }
 
 claim before io.Folder.save(_, name, _, _, _) {
-  name == workspace.trace_name or any find: finds.Name? { name == workspace.picture_name(find) }
+  name == workspace.trace_name
+    or name == workspace.limit_name
+    or any find: finds.Name? { name == workspace.picture_name(find) }
 }
 
 spec fn is_in_allowed_slot(name: Str) -> Bool {
   any cli.read<Options>(_, _, _, _, _) returned options {
-    workspace.is_allowed_slot(name, options.snapshots)
+    any Workspace.open(_, _, _, _) returned folder {
+      (options.snapshots else folder.remembered) is some(limit)
+        and workspace.is_allowed_slot(name, limit)
+    }
   }
 }
 
@@ -54,7 +59,12 @@ claim never uses io.File.add except [Workspace.store]
 claim never uses io.Folder.remove except [Workspace.discard]
 claim never uses io.Folder.create_new except [Workspace.store]
 claim never uses io.Folder.rename except [Workspace.move_down]
-claim never uses io.Folder.save except [Workspace.save_trace, Workspace.save_picture]
+
+claim never uses io.Folder.save except [
+  Workspace.save_trace,
+  Workspace.save_limit,
+  Workspace.save_picture,
+]
 
 // States and traces are only saved by the driver, which is proved to save right ones.
 claim never uses Workspace.store except [driver.run]
@@ -79,6 +89,9 @@ claim never uses files except [
 
 // Traces drifting debris back to its likely origins. Run the same command again to resume.
 //
+// You can give another --snapshots when you resume, and get the same maps. The folder remembers it,
+// and a run without --snapshots uses the number that was given last, or 6 for a new job.
+//
 // To trace up to 100 finds in one pass, give --finds a file with a line for each:
 // NAME EAST NORTH STEP YOUNGEST OLDEST
 // It was found STEP steps after the starting state, having drifted for YOUNGEST to OLDEST steps.
@@ -89,7 +102,7 @@ data Options {
   north: u16?,                      // and in km from its south edge (380 by default)
   steps: StepCount?,                // how far back to trace, in steps of six hours (360 by default)
   finds: cli.File?,                 // the finds to trace, in place of --east, --north and --steps
-  snapshots: SlotCount = 6,         // the most to have on disk, counting the starting state
+  snapshots: SlotCount?,            // the most to have on disk, counting the starting state
   grid: Grid = :medium,             // cells of 60, 15 or 10 km
   drifters: DrifterCount = 10_000,  // for each find; more make a smoother map
   seed: u64 = 1,                    // chooses the starting eddies and the drifters' random nudges
@@ -151,14 +164,14 @@ fn read_finds(path: Path) -> Finds {
   finds.parse(file) catch e { fail BadFinds { message: e.message() } }
 }
 
-fn options_for(job: Job, snapshots: SlotCount) -> Text {
+fn options_for(job: Job, snapshots: SlotCount?) -> Text {
   debris = match job.debris {
     :lone(lone) => "--east {lone.found.x} --north {lone.found.y} --steps {lone.steps}"
     :finds(_) => "--finds FILE"
   }
 
-  "{debris} --snapshots {snapshots} --grid {job.grid.name} --drifters {job.drifters}"
-    + " --seed {job.seed}"
+  limit = if snapshots is some(number) { " --snapshots {number}" } else { "" }
+  "{debris}{limit} --grid {job.grid.name} --drifters {job.drifters} --seed {job.seed}"
 }
 
 spec fn is_answer(asked: Job, maps: [Origins]) -> Bool {
@@ -217,6 +230,7 @@ fn explain(problem: Problem) -> (u8, Text) {
       (2, "the folder has another job; to resume it, use {options_for(job, snapshots)}")
     :damaged_start => (1, "the starting state is damaged or from another version; use a new folder")
     :damaged_trace => (1, "the file `trace` is damaged or another job's; remove it to trace again")
+    :damaged_limit => (1, "the file `limit` is damaged or another job's; give --snapshots again")
   }
 }
 

@@ -22,7 +22,7 @@ fn lone_of(job: Job) -> Lone {
   lone
 }
 
-fn command_for(job: Job, snapshots: SlotCount) -> Text { "sea {options_for(job, snapshots)}" }
+fn command_for(job: Job, snapshots: SlotCount?) -> Text { "sea {options_for(job, snapshots)}" }
 
 // Traces a job with every state in memory, and so with no plan and no disk.
 fn plain_trace(job: Job) -> Trace {
@@ -45,13 +45,13 @@ fn file_names() -> List<Text> {
 }
 
 // The map is too coarse to show every slip, so this compares the drifters themselves too.
-fn expect_right_answer(job: Job, result: CommandResult) {
+fn expect_right_answer(job: Job, result: CommandResult, others: List<Text> = []) {
   expected = plain_trace(job)
   map = Origins.of_drifters(lone_of(job).found, job.end_step(), expected.drifters)
   expect result.exit_code == 0
   expect result.stdout == origins.report(map)
   expect scenarios.read_file("sea/origins.svg") == picture.svg(map)
-  expect file_names() == ["origins.svg", "snapshot-0", "trace"]
+  expect file_names() == others + ["origins.svg", "snapshot-0", "trace"]
   saved = scenarios.read_file_bytes("sea/trace") else panic("the file is there")
   expect contents.trace_in(saved, job) == :lone(expected)
 }
@@ -93,7 +93,6 @@ test "a folder is refused if any one option differs" with scenarios {
     _ = run_command(command_for(job, snapshots))
     message = "the folder has another job; to resume it, use {options_for(job, snapshots)}"
     expect run_command(command_for(other, snapshots)) == refusal(2, message)
-    expect run_command(command_for(job, 1)) == refusal(2, message)
     expect_right_answer(job, run_command(command_for(job, snapshots)))
   })
 }
@@ -139,7 +138,7 @@ test "each refusal says what to do" with scenarios {
 
     _ = run_command(command)
     original = "--east 300 --north 480 --steps 2 --snapshots 2 --grid coarse --drifters 20 --seed 7"
-    expect run_command(command_for(small_job(2), 3))
+    expect run_command(command_for(small_job(3), 3))
       == refusal(2, "the folder has another job; to resume it, use {original}")
 
     write_file("sea/trace", "oops")
@@ -359,14 +358,14 @@ fn plain_map(find: finds.Find) -> Origins {
   Origins.of_find(find, Tally.of(places))
 }
 
-fn expect_right_maps(file: Str, result: CommandResult) {
+fn expect_right_maps(file: Str, result: CommandResult, others: List<Text> = []) {
   listed = finds.parse(file) catch _ { panic("they're valid") }
   maps = listed.map(find => plain_map(find))
   expect result.exit_code == 0
   expect result.stdout == maps.map(map => origins.report(map)).join("\n")
 
   pictures = listed.map(find => "origins-{find.name}.svg")
-  expect file_names() == pictures.sorted() + ["snapshot-0", "trace"]
+  expect file_names() == others + pictures.sorted() + ["snapshot-0", "trace"]
   for index, name in pictures {
     expect scenarios.read_file("sea/{name}") == picture.svg(maps[index])
   }
@@ -442,7 +441,7 @@ test "a folder of finds refuses any other job, and gives the original one" with 
     (three_finds + "hull 300 480 6 1 3", finds_command(2)),
     ("net 300 480 6 1 3\nraft 620 380 11 2 4", finds_command(2)),
     ("raft 620 380 11 2 4\nnet 300 480 6 1 3\ncrate 700 480 10 3 3", finds_command(2)),
-    (three_finds, finds_command(3)),
+    (three_finds, finds_command(3).replace("seed 7", "seed 8")),
     (three_finds, finds_command(2).replace("coarse", "medium")),
     (three_finds, finds_command(2).replace("drifters 20", "drifters 21")),
     (three_finds, finds_command(2).replace("seed 7", "seed 8")),
@@ -544,5 +543,109 @@ test "two runs with finds in one folder act as if one ran after the other" with 
   with_tool(() => {
     write_file("finds.txt", "net 300 480 3 1 2")
     scenarios.check_concurrent(finds_command(2), second, busy: ["another run is using the folder"])
+  })
+}
+
+fn forecast(steps: Int, kept: Str, cost: Int) -> Text {
+  "steps to trace: {steps}; snapshots at {kept}; forward steps needed: {cost}"
+}
+
+// A refusal gives the number, and changes nothing.
+fn remembered() -> Int? {
+  (_, rest) = run_command("sea --seed 99").stderr.cut_text(" --snapshots ")
+  (try (try rest).words().first()).to_int()
+}
+
+fn all_files() -> Map<Text, List<u8>> { main_host().edit_disk(disk => copy disk.files) }
+
+test "a run with another number carries on from the trace, and plans with that number"
+    with scenarios {
+  job = small_job(10)
+  (snapshots, kept, cost) =
+    each((1, "[0]", 36), (2, "[0, 4]", 14), (4, "[0, 4, 7]", 6), (Int.max_value(), "[0, 4, 7]", 6))
+
+  with_tool(() => {
+    start_and_reach(job, 3, 9).signal(:kill)
+    result = run_command("{command_for(job, snapshots)} -v")
+    expect_right_answer(job, result, others: ["limit"])
+    expect consumed_steps(result.stderr) == [8, 7, 6, 5, 4, 3, 2, 1, 0]
+    expect result.stderr.lines().has(forecast(9, kept, cost))
+    expect result.stderr.ends_with("forward steps in this run: {cost}\n")
+  })
+}
+
+test "finds carry on with another number too" with scenarios {
+  (snapshots, kept, cost) = each((1, "[0]", 42), (2, "[0]", 18), (9, "[0, 3, 8]", 5))
+  with_tool(() => {
+    write_file("finds.txt", three_finds)
+    start_command_and_reach(finds_command(3), 10).signal(:kill)
+    result = run_command("{finds_command(snapshots)} -v")
+    expect_right_maps(three_finds, result, others: ["limit"])
+    expect consumed_steps(result.stderr) == [9, 8, 7, 6, 5, 4, 3]
+    expect result.stderr.lines().has(forecast(7, kept, cost))
+    expect result.stderr.ends_with("forward steps in this run: {cost}\n")
+  })
+}
+
+test "a run without a number uses the last one given, even once the trace is removed"
+    with scenarios {
+  job = small_job(12)
+  numbers: List<SlotCount?> =
+    each([none], [2], [2, 4], [none, 1, none], [2, 6], [3, 1, 3], [3, 1, 2])
+  expected = numbers.filter_map(number => number).last() else 6
+  with_tool(() => {
+    for number in numbers { expect run_command(command_for(job, number)).exit_code == 0 }
+    expect remembered() == expected
+
+    scenarios.remove_file("sea/trace")
+    cost = binomial.forward_steps(12, expected)
+    expect run_command(command_for(job, none)).stderr.lines()
+      == [forecast(12, "[0]", cost), "finished; forward steps in this run: {cost}"]
+  })
+}
+
+test "a run that's refused, or finds its trace damaged, doesn't change the number" with scenarios {
+  job = small_job(10)
+  with_tool(() => {
+    start_and_reach(job, 2, 9).signal(:kill)
+    start_and_reach(job, 4, 7).signal(:kill)
+    write_file("sea/trace", "oops")
+    before = all_files()
+
+    original =
+      "--east 300 --north 480 --steps 10 --snapshots 4 --grid coarse --drifters 20 --seed 7"
+    expect run_command(command_for(small_job(11), each(1, 9, none)))
+      == refusal(2, "the folder has another job; to resume it, use {original}")
+    expect run_command("{command_for(job, none)} --snapshots 0").exit_code == 2
+    expect run_command(command_for(job, 1)).exit_code == 1
+    expect all_files() == before
+  })
+}
+
+test "a damaged limit is never guessed at, and giving any number mends it" with scenarios {
+  job = small_job(3)
+  snapshots = each(2, 3, 4)
+  with_tool(() => {
+    for number in [2, 3] {
+      _ = run_command(command_for(job, number))
+      _ = run_command("other {options_for(small_job(4), number)}")
+    }
+
+    match each(0..3) {
+      0 => write_file("sea/limit", "oops")
+      1 => make_older("sea/limit")
+      else => copy_file("other/limit", "sea/limit")
+    }
+
+    before = all_files()
+    expect run_command(command_for(job, none))
+      == refusal(1, "the file `limit` is damaged or another job's; give --snapshots again")
+    original = "--east 300 --north 480 --steps 3 --grid coarse --drifters 20 --seed 7"
+    expect run_command(command_for(small_job(4), 2))
+      == refusal(2, "the folder has another job; to resume it, use {original}")
+    expect all_files() == before
+
+    expect_right_answer(job, run_command(command_for(job, snapshots)), others: ["limit"])
+    expect remembered() == snapshots
   })
 }

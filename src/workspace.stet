@@ -2,6 +2,9 @@
 //
 // Each snapshot is written straight into its numbered slot, with no temporary copy. So the limit on
 // snapshots is a limit on slot numbers, and holds wherever a kill falls.
+//
+// The starting state's file has the limit that the job began with, and is never written again. So a
+// later limit gets a file of its own.
 import file_changes
 import file_trees
 import io
@@ -15,6 +18,9 @@ import ./progress { Progress }
 const snapshot_prefix = "snapshot-"
 pub const start_name = "snapshot-0"
 pub const trace_name = "trace"
+pub const limit_name = "limit"
+
+const default_snapshots = 6
 
 // A run that has just been killed may take a moment to let go of the folder.
 const lock_wait = 2s
@@ -23,13 +29,15 @@ pub type Problem =
   | not_folder
   | in_use
   | not_ours
-  | other_job(Job, SlotCount)
+  | other_job(Job, remembered: SlotCount?)
   | damaged_start
   | damaged_trace
+  | damaged_limit
 
 pub type Workspace {
   pub readonly job: Job,
-  pub readonly snapshots: SlotCount,  // The most that this run may have on disk.
+  pub readonly snapshots: SlotCount,    // The most that this run may have on disk.
+  pub readonly remembered: SlotCount?,  // The folder's number as it was opened, unless damaged.
   folder: io.Folder,
   lock: io.Lock,
 }
@@ -65,14 +73,17 @@ pub fn read_input(path: Path) -> List<u8> {
   input.read_all()
 }
 
-// Takes the folder for this run alone, and saves the starting state there if the job is new.
+// Takes the folder for this run alone, and saves the starting state there if the job is new. An
+// older job doesn't remember the given number of snapshots until `save_limit`.
 pub fn Workspace.open(
   path: Path,
   job: Job,
-  snapshots: SlotCount,
+  given: SlotCount?,
   make_start: fn() -> Ocean,
 ) -> Workspace {
-  claim if succeeds { identical(result.job, job) and result.snapshots == snapshots }
+  claim if succeeds {
+    identical(result.job, job) and result.snapshots == (given else result.remembered)
+  }
 
   // The starting state is first written as a draft, which counts as a snapshot. That's only done in
   // a folder that has no snapshots, once any earlier draft is gone.
@@ -98,12 +109,17 @@ pub fn Workspace.open(
 
   lock = folder.lock(lock_wait) catch io.Error { reason: :busy, .. } { fail Problem.in_use }
   is_new = not folder.exists(start_name)
-  if is_new {
+  remembered: SlotCount? = if is_new {
     if not folder.list_names().all(name => is_clutter(name)) { fail Problem.not_ours }
+    given else default_snapshots
   } else {
     (saved, began_with) = read_job(folder)
-    if saved != job or began_with != snapshots { fail Problem.other_job(saved, began_with) }
+    limit = read_limit(folder, saved, began_with)
+    if saved != job { fail Problem.other_job(saved, limit) }
+    limit
   }
+
+  snapshots = given else remembered else fail Problem.damaged_limit
 
   // This comes before the save, because a half-written starting state counts as a snapshot too.
   _ = file_changes.remove_temps(path)
@@ -112,7 +128,7 @@ pub fn Workspace.open(
   // An earlier run may have been killed before it synced what this one is about to build on.
   folder.sync()
   io.sync_parent(path)
-  Workspace { job, snapshots, folder, lock }
+  Workspace { job, snapshots, remembered, folder, lock }
 }
 
 fn save_start(folder: io.Folder, job: Job, snapshots: SlotCount, state: Ocean) {
@@ -127,6 +143,20 @@ fn is_clutter(name: Str) -> Bool { name == "lost+found" or file_trees.is_unfinis
 
 fn read_job(folder: io.Folder) -> (Job, SlotCount) {
   contents.job_in(folder.read(start_name)) else fail Problem.damaged_start
+}
+
+// Returns the number of snapshots that was given last, or none if its file is damaged.
+fn read_limit(folder: io.Folder, job: Job, began_with: SlotCount) -> SlotCount? {
+  file = read_if_there(folder, limit_name) else return began_with
+  contents.limit_in(file, job)
+}
+
+// Makes this run's number of snapshots the folder's. Any snapshots beyond it have to have been
+// discarded, and a power cut can't bring them back once it's saved.
+pub fn Workspace.save_limit(self) {
+  if @remembered == @snapshots { return }
+  @folder.sync()
+  @folder.save(limit_name, contents.limit_file(@job, @snapshots))
 }
 
 // A file that can't be read may be fine, so only a missing one gives none.

@@ -4,6 +4,7 @@ import sim
 import system { FakeDisk }
 import ./binomial { SlotCount }
 import ./chart { Point }
+import ./contents
 import ./finds
 import ./job { Job, Lone }
 
@@ -20,11 +21,11 @@ fn finds_job() -> Job {
   Job { debris: :finds(listed), grid: :coarse, drifters: 3, seed: 7 }
 }
 
-fn open_job(path: Path, job: Job, snapshots: SlotCount) -> Workspace {
+fn open_job(path: Path, job: Job, snapshots: SlotCount?) -> Workspace {
   Workspace.open(path, job, snapshots, () => Model(job.grid).start(job.seed))
 }
 
-fn run_job(path: Path, job: Job, snapshots: SlotCount) -> Progress {
+fn run_job(path: Path, job: Job, snapshots: SlotCount?) -> Progress {
   run(open_job(path, job, snapshots), Model(job.grid), true)
 }
 
@@ -222,4 +223,68 @@ test "a disk with no room for a snapshot stops the run, which resumes once there
   expect not io.exists("sea/trace")
   Fs.free_bytes = 1_000_000
   expect run_job("sea", job, snapshots) == expected
+}
+
+// Leaves the folder as a run would that was killed just before it consumed its first step.
+fn fill_slots(job: Job, snapshots: SlotCount) {
+  folder = open_job("sea", job, snapshots)
+  var schedule = Plan(snapshots, job.end_step(), job.first_step())
+  while schedule.next_snapshot() is some(snapshot) {
+    folder.store(snapshot.slot, state_at(job, snapshot.step))
+    io.sync("sea/snapshot-{snapshot.slot}")
+  }
+
+  folder.sync()
+}
+
+fn has_logged_forecast() -> Bool { Log.lines.any(line => line.starts_with("steps to trace")) }
+
+// The folder has the first number, or else the second, which it must once a forecast has been
+// logged. Whichever it has, it keeps to.
+fn keeps_its_number(job: Job, first: SlotCount, second: SlotCount) -> Bool {
+  snapshots = snapshots_on_disk() - Fs.files.count((path, _) => path.contains("limit"))
+  file = Fs.files.get("sea/limit") else return snapshots <= first and not has_logged_forecast()
+  contents.limit_in(file, job) == second and snapshots <= second
+}
+
+test "whatever fails while the number changes, the folder keeps to the one that it remembers" {
+  set_time_limit(120s)
+  (job, first, second) = each((small_job(5), 4, 2), (small_job(5), 2, 4), (finds_job(), 3, 1))
+  expected = run_job("unbroken", job, first)
+  fill_slots(job, first)
+  Log.lines.clear()
+  always(
+    () => keeps_its_number(job, first, second),
+    () => {
+      run_with_faults(job, second)
+
+      // A run without a number may now log the first number's forecast.
+      if not has_logged_forecast() { _ = run_job("sea", job, second) }
+      expect run_job("sea", job, none) == expected
+    },
+  )
+}
+
+test "a power cut at any change leaves a number that the folder keeps to" {
+  set_time_limit(120s)
+  (job, first, second) = each((small_job(6), 4, 2), (small_job(6), 2, 4), (finds_job(), 3, 1))
+  expected = run_job("unbroken", job, first)
+  fill_slots(job, first)
+  Log.lines.clear()
+
+  Disk.garbles_torn_writes = true
+  Disk.power_loss_after = each(0..=most_changes)
+  _ = run_job("sea", job, second) catch io.Error(_) { expected }
+  Disk.restart(each(0..8))
+  expect keeps_its_number(job, first, second)
+  expect open_job("sea", job, none).snapshots == if io.exists("sea/limit") { second } else { first }
+  expect run_job("sea", job, none) == expected
+}
+
+test "a lower number makes room for itself on a disk that's full" {
+  job = small_job(8)
+  expected = run_job("unbroken", job, 4)
+  fill_slots(job, 4)
+  Fs.free_bytes = 0
+  expect run_job("sea", job, 2) == expected
 }

@@ -649,3 +649,36 @@ test "a damaged limit is never guessed at, and giving any number mends it" with 
     expect remembered() == snapshots
   })
 }
+
+test "a kill, a power cut or a bad disk never brings back a number once another is logged"
+    with scenarios {
+  set_time_limit(120s)
+  job = small_job(6)
+  with_tool(() => {
+    start_and_reach(job, 3, 5).signal(:kill)
+    scenarios.set_disk_fault(:ok)
+
+    // The last of these is the restart script's.
+    numbers: List<SlotCount?> = [2, 3, none]
+    logs =
+      simulate(() => numbers.map(number => run_command("{command_for(job, number)} -v").stderr))
+    number = remembered() else panic("the limit is whole")
+    expect number == 3 or (number == 2 and not logs[1].contains("steps to trace"))
+    expect file_names().count(name => name.contains("snapshot")) <= number
+
+    last = run_command("{command_for(job, 4)} -v")
+    expect_right_answer(job, last, others: ["limit"])
+    expect_each_step_at_most_once(logs.join("") + last.stderr)
+  })
+}
+
+test "two runs with different numbers act as if one ran after the other" with scenarios {
+  set_time_limit(120s)
+  job = small_job(3)
+  second = command_for(job, each(3, none))
+  with_tool(() => {
+    scenarios.check_concurrent(command_for(job, 1), second, busy: [
+      "another run is using the folder",
+    ])
+  })
+}

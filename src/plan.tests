@@ -139,3 +139,20 @@ test "a snapshot from before the earliest step to consume isn't adopted" {
   expect plan.adopt(3) is none
   expect plan.adopt(4) == 1
 }
+
+test "with another number of slots at any step, the forecast is exact and no more than a new plan's" {
+  var plan = Plan.new(each(1..=7), 40, first: each(0, 1, 3, 8, 20))
+  while plan.remaining > plan.first {
+    _ = follow_one_step(edit plan)
+    for slots in 1..=9 {
+      fresh = Plan.new(slots, plan.remaining, plan.first)
+      var changed = fresh
+      for step in plan.kept[1..] { _ = changed.adopt(step) }
+      changed.make_room()
+
+      cost = follow_to_end(changed)
+      expect cost == changed.forward_steps() and cost <= follow_to_end(fresh)
+      if slots > plan.slots { expect cost <= plan.forward_steps() }
+    }
+  }
+}

@@ -13,8 +13,10 @@ SNAPSHOTS = 4
 MODIFY, MOVED_FROM, MOVED_TO, CREATE, DELETE, OVERFLOW = 0x2, 0x40, 0x80, 0x100, 0x200, 0x4000
 
 
-def command(folder, job):
-    options = f"{folder} {job} --snapshots {SNAPSHOTS} --drifters 2000 --verbose"
+def command(folder, job, snapshots=SNAPSHOTS):
+    options = f"{folder} {job} --drifters 2000 --verbose"
+    if snapshots:
+        options += f" --snapshots {snapshots}"
     return [os.environ["PROGRAM"], *options.split()]
 
 
@@ -100,7 +102,64 @@ def check(label, job, steps, pictures):
     print(f"{label}: the same maps after {kills} kills")
 
 
-check("lone", "--steps 500", range(500), ["origins.svg"])
+def remembered(folder):
+    refusal = subprocess.run(command(folder, "--seed 2"), capture_output=True, text=True)
+    assert refusal.returncode == 2, refusal
+    return int(re.search(r"--snapshots (\d+)", refusal.stderr)[1])
+
+
+def check_changing(label, job, steps, pictures):
+    """Gives each run another number or none, and compares with the unbroken run that check made."""
+    unbroken, folder = f"{label}-unbroken", f"{label}-changed"
+    expected = subprocess.run(command(unbroken, job), check=True, capture_output=True).stdout
+    os.mkdir(folder)
+    watcher = watch(folder)
+    choices, number, snapshots, trace_saves = random.Random(2), None, set(), 0
+
+    for turn in range(41):
+        given = SNAPSHOTS if turn == 0 else choices.choice([None, None, 1, 2, 3, 7, 30])
+        if turn == 40:
+            given = 9
+        run = subprocess.Popen(
+            command(folder, job, given), stdout=subprocess.PIPE, stderr=subprocess.PIPE, bufsize=0
+        )
+
+        # Some runs are killed as they change the number, and the rest soon after their forecast.
+        log = b""
+        while turn % 3 != 2 and b"steps to trace" not in log:
+            log += (line := run.stderr.readline())
+            assert line, log
+        if turn < 40:
+            time.sleep(choices.uniform(0, 0.01))
+            run.kill()
+        output, rest = run.communicate()
+
+        allowed = {given or number} if b"steps to trace" in log + rest else {given, number}
+        number = remembered(folder)
+        assert number in allowed, (number, allowed)
+
+        for kind, name in changes(watcher):
+            trace_saves += name == "trace" and kind == MOVED_TO
+            if "snapshot" not in name:
+                continue
+            if kind in (CREATE, MOVED_TO):
+                snapshots.add(name)
+                assert kind == MOVED_TO or len(snapshots) <= number, (snapshots, number)
+            if kind in (DELETE, MOVED_FROM):
+                snapshots.remove(name)
+        assert len(snapshots) <= number, (snapshots, number)
+
+    assert run.returncode == 0 and output == expected
+    assert trace_saves == len(steps), trace_saves
+    assert sorted(os.listdir(folder)) == ["limit", *pictures, "snapshot-0", "trace"]
+    for name in pictures:
+        assert Path(folder, name).read_bytes() == Path(unbroken, name).read_bytes(), name
+
 
 Path("finds.txt").write_text("net 300 480 250 40 220\nraft 620 380 330 1 150\n")
-check("finds", "--finds finds.txt", range(30, 330), ["origins-net.svg", "origins-raft.svg"])
+for case in [
+    ("lone", "--steps 500", range(500), ["origins.svg"]),
+    ("finds", "--finds finds.txt", range(30, 330), ["origins-net.svg", "origins-raft.svg"]),
+]:
+    check(*case)
+    check_changing(*case)

@@ -66,6 +66,21 @@ pub proof fn batches_read_back(job: Job, snapshots: SlotCount, batch: Batch) {
   job_equals_itself(job)
 }
 
+// The number of snapshots reads back too, whether it's the first or a later one. That a file
+// of finds is never taken for a lone job's is only tested.
+pub proof fn first_limits_read_back(job: Job, snapshots: SlotCount, state: Ocean) {
+  claim if state_file(job, snapshots, state) returns file
+      and (job.debris is :lone(_) or sealed.decode<SavedOcean>(file) is none) {
+    job_in(file) is some((_, back)) and back == snapshots
+  }
+}
+
+pub proof fn limits_read_back(job: Job, snapshots: SlotCount) {
+  claim limit_in(limit_file(job, snapshots), job) == snapshots
+
+  job_equals_itself(job)
+}
+
 // Its places are at sea, so none of their numbers is a NaN.
 proof fn job_equals_itself(job: Job) { claim job == job }
 
@@ -161,6 +176,12 @@ pub fn limit_file(job: Job, snapshots: SlotCount) -> List<u8> {
 
 // Returns none if the file is damaged or another job's.
 pub fn limit_in(file: [u8], job: Job) -> SlotCount? {
+  claim if result is some(snapshots) {
+    sealed.decode<SavedLimit>(file) is some(saved)
+      and saved.job.job() == job
+      and saved.job.snapshots == snapshots
+  }
+
   saved = try sealed.decode<SavedLimit>(file)
   if saved.job.job() == job { saved.job.snapshots } else { none }
 }

@@ -61,6 +61,14 @@ pub fn run(folder: Workspace, model: Model, is_verbose: Bool) -> Progress {
       }
   }
 
+  // The number of snapshots is only remembered once the folder keeps to it. That comes before any
+  // snapshot is taken, and before any forecast.
+  claim before Workspace.save_limit(_) { plan_from_survivors returned _ }
+  claim before Workspace.store(_, _, _) { Workspace.save_limit returned _ }
+  claim before log_forecast(schedule) {
+    Workspace.save_limit returned _ and schedule.slots == folder.snapshots
+  }
+
   // No drifter is moved by a sea that has blown up.
   claim before Trace.consume(_, state) { state.is_stable() }
 
@@ -135,6 +143,12 @@ fn load_expected(folder: Workspace, expected: plan.Snapshot) -> Ocean? {
   if state.step == expected.step { state } else { none }
 }
 
+spec fn is_dealt_with(folder: Workspace, slot: Int) -> Bool {
+  slot < folder.snapshots
+    or Workspace.discard(_, slot) returned _
+    or Workspace.move_down(_, slot) returned _
+}
+
 // Keeps the snapshots that are whole, still of use and within the limit, and closes the gaps
 // between their slots. Afterward the folder has just the snapshots that the plan does.
 fn plan_from_survivors(folder: Workspace, remaining: Step) -> Plan {
@@ -144,6 +158,13 @@ fn plan_from_survivors(folder: Workspace, remaining: Step) -> Plan {
       and result.remaining == remaining
   }
 
+  // It leaves no snapshot that it finds in a slot beyond the limit.
+  claim if succeeds {
+    any Workspace.later_slots(_) returned found {
+      every slot in found { is_dealt_with(folder, slot) }
+    }
+  }
+
   // No survivor makes the plan cost more than one from the starting state alone.
   claim if succeeds {
     result.forward_steps()
@@ -151,7 +172,10 @@ fn plan_from_survivors(folder: Workspace, remaining: Step) -> Plan {
   }
 
   var schedule = Plan(folder.snapshots, remaining, folder.job.first_step())
-  for found in folder.later_slots() {
+  slots = folder.later_slots()
+  for index, found in slots {
+    invariant every slot in slots[..index] { is_dealt_with(folder, slot) }
+
     if folder.load(found) is some(state) and schedule.adopt(state.step) is some(slot) {
       if slot != found { folder.move_down(found, slot) }
     } else {

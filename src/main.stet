@@ -8,6 +8,7 @@ import system
 import ./answer
 import ./binomial { SlotCount, StepCount }
 import ./chart { Point }
+import ./contents
 import ./driver
 import ./finds { Finds }
 import ./job { Debris, Job, Lone }
@@ -48,6 +49,24 @@ spec fn is_in_allowed_slot(name: Str) -> Bool {
   }
 }
 
+// The remembered number of snapshots is never removed, and only changes to one that the command
+// line gives.
+claim before io.Folder.remove(_, name, _) { name != workspace.limit_name }
+
+claim before io.Folder.rename(_, from, to, _, _) {
+  from != workspace.limit_name and to != workspace.limit_name
+}
+
+claim before io.Folder.save(_, name, file, _, _) {
+  if name == workspace.limit_name {
+    any cli.read<Options>(_, _, _, _, _) returned options {
+      any Workspace.open(_, _, _, _) returned folder {
+        options.snapshots is some(given) and file == contents.limit_file(folder.job, given)
+      }
+    }
+  }
+}
+
 // They're all in one folder.
 claim before io.Folder.open_or_create(_) { not io.Folder.open_or_create called }
 
@@ -69,6 +88,9 @@ claim never uses io.Folder.save except [
 // States and traces are only saved by the driver, which is proved to save right ones.
 claim never uses Workspace.store except [driver.run]
 claim never uses Workspace.save_trace except [driver.run]
+
+// So is the limit, which it's proved to save only once the folder keeps to it.
+claim never uses Workspace.save_limit except [driver.run]
 
 // There's no other way to change the disk.
 claim never uses files except [

@@ -3,7 +3,6 @@ import bytes
 import unix
 import xxh
 import server/scenarios { CommandResult, main_host, run_command, start_command, write_file }
-import ./contents
 import ./tally { Tally }
 import ./trace { Trace }
 

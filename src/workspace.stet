@@ -85,6 +85,20 @@ pub fn Workspace.open(
     identical(result.job, job) and result.snapshots == (given else result.remembered)
   }
 
+  // A new job remembers the number in its starting state, and an older one's is read from its
+  // files.
+  claim before save_start(_, _, snapshots, _) { snapshots == (given else 6) }
+  claim if succeeds {
+    (any save_start(_, _, snapshots, _) returned _ { result.remembered == snapshots })
+      or any read_limit(_, saved, began_with) returned limit {
+        saved == job
+          and result.remembered == limit
+          and any io.Folder.read(_, name, _) returned file {
+            name == start_name and contents.job_in(file) is some((_, first)) and first == began_with
+          }
+      }
+  }
+
   // The starting state is first written as a draft, which counts as a snapshot. That's only done in
   // a folder that has no snapshots, once any earlier draft is gone.
   claim before save_start(_, _, _, _) {
@@ -147,6 +161,12 @@ fn read_job(folder: io.Folder) -> (Job, SlotCount) {
 
 // Returns the number of snapshots that was given last, or none if its file is damaged.
 fn read_limit(folder: io.Folder, job: Job, began_with: SlotCount) -> SlotCount? {
+  claim before io.Folder.read(_, name, _) { name == limit_name }
+  claim if succeeds {
+    (any io.Folder.read(_, _, _) returned file { result == contents.limit_in(file, job) })
+      or (io.Folder.read failed io.Error { reason: :missing, .. } and result == began_with)
+  }
+
   file = read_if_there(folder, limit_name) else return began_with
   contents.limit_in(file, job)
 }
@@ -154,6 +174,15 @@ fn read_limit(folder: io.Folder, job: Job, began_with: SlotCount) -> SlotCount? 
 // Makes this run's number of snapshots the folder's. Any snapshots beyond it have to have been
 // discarded, and a power cut can't bring them back once it's saved.
 pub fn Workspace.save_limit(self) {
+  claim before io.Folder.save(_, name, file, _, durable) {
+    name == limit_name
+      and durable
+      and file == contents.limit_file(@job, @snapshots)
+      and io.Folder.sync returned _
+  }
+
+  claim if succeeds { @remembered == @snapshots or io.Folder.save returned _ }
+
   if @remembered == @snapshots { return }
   @folder.sync()
   @folder.save(limit_name, contents.limit_file(@job, @snapshots))

@@ -86,8 +86,9 @@ ranges, the trace takes about 18 bytes for each drifter and 28 KB for each find,
 - **The number that was given last.** A run plans with the number on its command line, or else the one
   in `limit`, or if that's missing the one in the starting state, which is 6 unless another was given.
   A changed number is saved, with a sync, before the forecast is logged. `limit` is never removed or
-  renamed, and only ever gets the command line's number. Both files' numbers read back unchanged,
-  though that a starting state of finds isn't mistaken for one without is only tested.
+  renamed, and only ever gets the command line's number. Both files' numbers read back unchanged.
+  That clearing away drafts leaves `limit` alone, and that a starting state of finds isn't mistaken
+  for one without, are only tested.
 - **The starting state's file** is never removed, renamed or saved over. That clearing away drafts
   leaves it alone is only tested.
 - **A snapshot, a trace or `limit` is only used** if it has this version's header, the right checksum

@@ -52,6 +52,7 @@ pub fn picture_name(find: Name?) -> Text {
 
 expect slot_name(0) == start_name
 expect not file_trees.is_unfinished(start_name)  // So removing leftover drafts never removes it.
+expect not file_trees.is_unfinished(limit_name)
 
 pub spec fn is_allowed_slot(name: [u8], limit: Int) -> Bool {
   any slot in 0..limit { name == "{snapshot_prefix}{slot}" }

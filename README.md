@@ -63,49 +63,50 @@ Once it pays, one snapshot is kept at L, so that the steps before it aren't repe
 ranges, the trace takes about 18 bytes for each drifter and 28 KB for each find, from the first step on.
 
 ## What's proved
-- **The same map.** Whichever snapshots survived, and however many are allowed, every state and trace
-  that a run saves is the one that an unbroken run of the job on the command line would have, bit for
-  bit. So are the counts that each report and picture is drawn from. That's proved of a run that reads
-  only right states and traces, and what's saved is proved to read back unchanged. So it carries from
-  run to run, as long as any file that passes its checksum is one that backdrift saved, in a build
-  with the same arithmetic.
-- **A find's map is its own.** On the same terms, its counts are those of a job with just its place and
-  `--steps STEP`, with each drifter counted exactly once at each age in its range. So they don't depend
-  on kills or on the other finds. Each picture is saved under its find's name. Reading the finds from
-  their file, and which square a place is in, are only tested.
+- **The same map.** Whichever snapshots survived, and however many are allowed, a run saves the same
+  states and traces as an unbroken run, bit for bit, and draws its maps from the same counts. What's
+  saved reads back unchanged. This assumes that any file that passes its checksum was saved by
+  backdrift, in a build with the same arithmetic.
+- **A find's counts are its own.** On the same assumption, its drifters move as in a job with just its
+  place and `--steps STEP`, and each is counted exactly once at each age in its range. So the counts
+  don't depend on kills or on the other finds.
+- **No drifter is lost** or leaves the sea. The counts add up to the number of drifters, times the
+  number of ages for a find.
 - **Each step once.** A run consumes the steps one by one, downward from where its saved trace had
-  got to. After each it saves the trace, with a sync, and it only succeeds by stopping at step 0,
-  or with finds at L.
-- **The number of snapshots.** Each file that the program makes is the trace, `limit`, a picture, or
-  one snapshot that's written straight into a slot below the allowed number. So it never has more
-  snapshot files than that, even half written. When the number changes, each snapshot that's found in
-  a slot beyond it is discarded or moved down before the number is saved or a snapshot is taken.
-  Finding them is only tested. Of the snapshots, the starting state alone begins as a draft, which is
-  made after a call that clears earlier drafts, in a folder that was found empty. That the call leaves
-  no draft, and the test for "empty", are only tested. Files that others put there aren't counted.
+  got to, and saves and syncs the trace after each. It only succeeds once it has consumed every step
+  that its maps need. That a job of finds goes no further back than L is only tested.
+- **The number of snapshots.** A run only writes snapshots into the slots that its number allows, with
+  no temporary copies. So a job whose number is never lowered never has too many, even half written.
+  After a lower number, the extra snapshots are dealt with before that number is saved or a snapshot
+  is taken. That they're all found, and that their files really go, is only tested.
 - **The number that was given last.** A run plans with the number on its command line, or else the one
-  in `limit`, or if that's missing the one in the starting state, which is 6 unless another was given.
-  A changed number is saved, with a sync, before the forecast is logged. `limit` is never removed or
-  renamed, and only ever gets the command line's number. Both files' numbers read back unchanged.
-  That clearing away drafts leaves `limit` alone, and that a starting state of finds isn't mistaken
-  for one without, are only tested.
-- **The starting state's file** is never removed, renamed or saved over. That clearing away drafts
-  leaves it alone is only tested.
+  in `limit`. If there's no `limit`, it uses the number that the job began with, which is 6 by default.
+  A changed number is saved and synced before the forecast is logged. `limit` is never removed or
+  renamed, and only ever gets a number from the command line. A saved number reads back unchanged,
+  though for the number that a job of finds began with, that's partly only tested.
+- **The starting state's file** is never removed, renamed or saved over.
 - **A snapshot, a trace or `limit` is only used** if it has this version's header, the right checksum
   and this job's options. The number of snapshots isn't one of those.
-- **The cost.** Whichever snapshots survived, a new plan's forecast is no more than the binomial
-  formula gives from the starting state alone. If L is above 0 and there are two snapshots or more,
-  it's also no more than L plus the formula for the steps from L on, with one snapshot fewer. The same
-  bound at L = 0, that a run then takes what was forecast, and that it keeps the survivors that help,
-  are only tested. The count of forward steps that a run logs at its end is proved to be the number
-  that it calculated.
-- Saving a snapshot only succeeds if its write did. That a failure then stops the run is only tested.
-- No drifter is lost or leaves the sea, and a map's tiles add up to the number of drifters, times
-  the number of ages for a find.
+- **The cost.** Whichever snapshots survived, the forecast is no more than the program's formula gives
+  for the steps left, from the starting state alone. If L is above 0 and there are two snapshots or
+  more, it's also no more than L plus the formula for the steps from L on, with one snapshot fewer.
+  The count of forward steps at the end of the log is the number that the run calculated. It's only
+  tested that the formula gives the binomial minimum, that a run takes what was forecast, and that it
+  keeps the survivors that help.
+- **Saving a snapshot** only succeeds if its write did. That a failure then stops the run is only tested.
 
-The proofs stop at the calls of Stet's file library, so what a kill or a power cut leaves on the disk
-is only tested. So is that a run finishes at all. The unbroken run that they compare with uses the
-program's own arithmetic, so they don't say that the physics is right.
+Those rules rely on some things that are only tested:
+- **Reading and drawing.** That's reading the file of finds, working out which square a place is in,
+  and turning the counts into reports and pictures, each with the right find's counts, name and title.
+- **The disk.** The proofs stop at the calls of Stet's file library, so they don't say what a kill or a
+  power cut leaves behind. Files that others put in the folder aren't counted.
+- **Drafts.** Unlike the other snapshots, the starting state is first written as a draft, in an empty
+  folder. The check for "empty" is only tested. So is that a run clears away all old drafts, and leaves
+  the starting state and `limit` alone when it does.
+- **That a run finishes** at all.
+
+The unbroken run that the proofs compare with uses the program's own arithmetic, so they don't say
+that the physics is right.
 
 ## What's checked as it runs
 Each file's version, checksum and job are checked whenever it's read, and the model's state is checked

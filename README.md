@@ -88,8 +88,8 @@ ranges, the trace takes about 18 bytes for each drifter and 28 KB for each find,
 - **A snapshot, a trace or `limit` is only used** if it has this version's header, the right checksum
   and this job's options. The number of snapshots isn't one of those.
 - **The cost.** Whichever snapshots survived, the forecast is no more than the program's formula gives
-  for the steps left, from the starting state alone. If L is above 0 and there are two snapshots or
-  more, it's also no more than L plus the formula for the steps from L on, with one snapshot fewer.
+  from the starting state alone. If L is above 0 and there are two snapshots or more, it's also no
+  more than L plus the formula for the steps from L on, with one snapshot fewer.
   The count of forward steps at the end of the log is the number that the run calculated. It's only
   tested that the formula gives the binomial minimum, that a run takes what was forecast, and that it
   keeps the survivors that help.

@@ -681,3 +681,34 @@ test "two runs with different numbers act as if one ran after the other" with sc
     ])
   })
 }
+
+test "a dated copy or backup that's named like a snapshot is left alone" with scenarios {
+  path = each("sea/snapshot-20270109", "sea/snapshot-20270109/notes.txt")
+  command = command_for(small_job(40), none)
+  with_tool(() => {
+    first = run_command(command)
+    copy_file("sea/origins.svg", path)
+    before = all_files()
+    again = run_command(command)
+    expect again.exit_code == 0 and again.stdout == first.stdout
+    expect all_files() == before
+  })
+}
+
+test "a job of finds owns the slots below its latest step, and no others" with scenarios {
+  file = "net 300 480 12 6 12\n"
+  command = finds_command(each(2, 6, 1000))
+  with_tool(() => {
+    write_file("finds.txt", file)
+    first = run_command(command)
+    write_file("sea/snapshot-20270109", file)
+    write_file("sea/snapshot-12/notes.txt", "mine\n")
+    before = all_files()
+
+    write_file("sea/snapshot-11", "torn")
+    again = run_command(command.replace("finds.txt", "sea/snapshot-20270109"))
+    expect again.exit_code == 0 and again.stdout == first.stdout
+    expect again.stderr.contains("discarding slot 11,") and again.stderr.count("discarding") == 1
+    expect all_files() == before
+  })
+}

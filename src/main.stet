@@ -49,6 +49,25 @@ spec fn is_in_allowed_slot(name: Str) -> Bool {
   }
 }
 
+// The user's files are left alone. All that's removed, moved or made in place is a snapshot whose
+// number is below the job's number of steps. Nothing else is read but the trace and the limit.
+claim before io.Folder.remove(_, name, _) { is_in_own_slot(name) }
+claim before io.Folder.rename(_, from, to, _, _) { is_in_own_slot(from) and is_in_own_slot(to) }
+claim before io.Folder.create_new(_, name, _, _, _) { is_in_own_slot(name) }
+
+claim before io.Folder.read(_, name, _) {
+  name == workspace.start_name
+    or name == workspace.trace_name
+    or name == workspace.limit_name
+    or is_in_own_slot(name)
+}
+
+spec fn is_in_own_slot(name: Str) -> Bool {
+  any Workspace.open(_, _, _, _) returned folder {
+    workspace.is_allowed_slot(name, folder.job.end_step())
+  }
+}
+
 // The remembered number of snapshots is never removed, and only changes to one that the command
 // line gives.
 claim before io.Folder.remove(_, name, _) { name != workspace.limit_name }

@@ -712,3 +712,54 @@ test "a job of finds owns the slots below its latest step, and no others" with s
     expect all_files() == before
   })
 }
+
+// What a user may keep under a name that README.md doesn't reserve.
+type OwnName = past_last_slot(u8) | far_slot(u64) | lookalike(Lookalike)
+type OwnItem = notes | subfolder | whole_snapshot
+
+table Lookalike | path: Str {
+  padded        | "snapshot-01"
+  backup        | "snapshot-1.bak"
+  old_trace     | "trace.old"
+  other_picture | "origins-hull.svg"
+  dated         | "tmp-2027-01-09"
+  hidden        | ".notes"
+}
+
+test "a resumed run does the same with the user's files as without, and leaves them alone" (
+  own: [(OwnName, OwnItem); 3],
+  has_finds: Bool,
+  snapshots: SlotCount,
+) with scenarios {
+  options = if has_finds { finds_options } else { options_for(small_job(11), none) }
+  with_tool(() => {
+    write_file("finds.txt", three_finds)
+    for folder in ["sea", "bare"] {
+      start_command_and_reach("{folder} {options} --snapshots 4", 10).signal(:kill)
+    }
+
+    var paths = Map<Text, Text>()
+    for (name, item) in own {
+      place = match name {
+        :past_last_slot(by) => "sea/snapshot-{11 + Int(by % 3)}"
+        :far_slot(slot) => "sea/snapshot-{max(slot, 11)}"
+        :lookalike(lookalike) => "sea/{lookalike.path}"
+      }
+
+      if paths.has(place) { continue }
+      path = if item is :subfolder { "{place}/notes" } else { copy place }
+      if item is :whole_snapshot {
+        copy_file("sea/snapshot-1", path)
+      } else {
+        write_file(path, "mine")
+      }
+
+      paths[place] = path
+    }
+
+    before = all_files()
+    expect run_command("sea {options} --snapshots {snapshots} -v")
+      == run_command("bare {options} --snapshots {snapshots} -v")
+    for _, path in paths { expect scenarios.read_file_bytes(path) == before.get(path) }
+  })
+}

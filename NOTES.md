@@ -21,6 +21,7 @@ None.
    its range.
 9. The number of snapshots that I gave last stays in force, however often the run is killed, until I
    give another. It counts as given, at the latest, once its run has logged its forecast.
+10. A run leaves my own files alone, unless README.md reserves their names.
 
 ## Other rules
 - Step k runs from state k to state k + 1, and the trace crosses it with state k's currents.

@@ -25,6 +25,22 @@ The folder has `snapshot-0`, which is the starting state, the other snapshots in
 `trace`, which is replaced and synced after each step. The exit code is 1 for a failed or damaged
 file, 2 for a wrong option, folder or file of finds, and 3 if another run is using the folder.
 
+## Your own files in the folder
+A new job needs an empty folder. After that you can keep what you like in it, but for these names, which
+a run may delete or replace:
+
+| Name | What it is |
+|-|-|
+| `snapshot-K`, where K is below the job's number of steps, or its latest STEP with finds | A snapshot. K is in plain digits, with no leading zero. `snapshot-0` is written once, and then kept |
+| `trace` | The backward trace |
+| `limit` | A changed number of snapshots |
+| `origins.svg`, or with finds `origins-NAME.svg` for each of the job's finds | A picture |
+| `.*.saving~` | An unfinished save, which is deleted whichever program left it |
+| `tmp-A-B-C-D`, where A to D are numbers | The same, if it's a Stet program's temporary file |
+
+Anything else is yours, such as `snapshot-40` or `snapshot-20270109` in a job of 40 steps. It isn't
+used, moved or deleted, and doesn't stop a resumed run.
+
 ## Changing the number of snapshots
 Give another `--snapshots` when you resume, with finds or without. The run carries on from the step
 that the trace had reached, plans with the new number, and gives the same maps.
@@ -85,6 +101,10 @@ ranges, the trace takes about 18 bytes for each drifter and 28 KB for each find,
   renamed, and only ever gets a number from the command line. A saved number reads back unchanged,
   though for the number that a job of finds began with, that's partly only tested.
 - **The starting state's file** is never removed, renamed or saved over.
+- **Your own files.** Drafts aside, a run only removes or moves `snapshot-K` with K below the job's
+  number of steps. It only reads or writes those, `trace`, `limit`, and pictures named `origins.svg` or
+  `origins-NAME.svg`. That NAME is one of the job's finds, and that your files don't stop a resumed run,
+  is only tested.
 - **A snapshot, a trace or `limit` is only used** if it has this version's header, the right checksum
   and this job's options. The number of snapshots isn't one of those.
 - **The cost.** Whichever snapshots survived, the forecast is no more than the program's formula gives
@@ -102,7 +122,8 @@ Those rules rely on some things that are only tested:
   power cut leaves behind. Files that others put in the folder aren't counted.
 - **Drafts.** Unlike the other snapshots, the starting state is first written as a draft, in an empty
   folder. The check for "empty" is only tested. So is that a run clears away all old drafts, and leaves
-  the starting state and `limit` alone when it does.
+  the starting state, `limit` and your own files alone when it does. Stet's library picks them out, and
+  their two names in the table above were found by trial.
 - **That a run finishes** at all.
 
 The unbroken run that the proofs compare with uses the program's own arithmetic, so they don't say

@@ -85,7 +85,7 @@ pub fn run(folder: Workspace, model: Model, is_verbose: Bool) -> Progress {
   log_forecast(schedule)
   while schedule.remaining > schedule.first {
     invariant schedule.slots == folder.snapshots and schedule.remaining == traced.remaining()
-    invariant schedule.first == job.first_step()
+    invariant schedule.first == job.first_step() and schedule.remaining <= job.end_step()
     invariant forward_steps == Model.state_after.calls.size
     invariant if has_read_right(job) { is_right_trace(job, traced) }
     invariant any Workspace.load_trace(_) returned saved {
@@ -139,6 +139,8 @@ fn log_finish(forward_steps: Int) {
 }
 
 fn load_expected(folder: Workspace, expected: plan.Snapshot) -> Ocean? {
+  proved require 0 <= expected.slot < folder.job.end_step()
+
   state = try folder.load(expected.slot)
   if state.step == expected.step { state } else { none }
 }
@@ -152,6 +154,7 @@ spec fn is_dealt_with(folder: Workspace, slot: Int) -> Bool {
 // Keeps the snapshots that are whole, still of use and within the limit, and closes the gaps
 // between their slots. Afterward the folder has just the snapshots that the plan does.
 fn plan_from_survivors(folder: Workspace, remaining: Step) -> Plan {
+  proved require remaining <= folder.job.end_step()
   claim if succeeds {
     result.slots == folder.snapshots
       and result.first == folder.job.first_step()

@@ -16,7 +16,7 @@ pub type Plan {
 }
   claim 1 <= @kept.size <= @slots
   claim @kept[0] == 0 and @first <= @remaining
-  claim every slot in 1..@kept.size { @first <= @kept[slot] }
+  claim every slot in 1..@kept.size { max(@first, slot) <= @kept[slot] }
   claim every slot in 1..@kept.size { @kept[slot - 1] < @kept[slot] < @remaining }
 
 pub fn Plan.new(slots: SlotCount, remaining: Step, first: Step = 0) -> Plan {

@@ -1,7 +1,8 @@
 // The folder that holds a job's files, and the only code that touches the disk.
 //
 // Each snapshot is written straight into its numbered slot, with no temporary copy. So the limit on
-// snapshots is a limit on slot numbers, and holds wherever a kill falls.
+// snapshots is a limit on slot numbers, and holds wherever a kill falls. A job has no use for more
+// slots than it has steps, so any further slot's name is the user's.
 //
 // The starting state's file has the limit that the job began with, and is never written again. So a
 // later limit gets a file of its own.
@@ -196,6 +197,7 @@ fn read_if_there(folder: io.Folder, name: Str) -> List<u8>? {
 
 // Returns none if the snapshot is missing, damaged or another job's.
 pub fn Workspace.load(self, slot: Int) -> Ocean? {
+  proved require 0 <= slot < @job.end_step()
   claim if succeeds and result is some(state) {
     any io.Folder.read(_, name, _) returned file {
       name == slot_name(slot) and identical(contents.state_in(file, @job), some(state))
@@ -209,7 +211,7 @@ pub fn Workspace.load(self, slot: Int) -> Ocean? {
 // Writes into an empty slot. It doesn't sync, since a snapshot that a power cut spoils is
 // recomputed, and most are discarded before the kernel would have written them out.
 pub fn Workspace.store(self, slot: Int, state: Ocean) {
-  proved require 0 < slot < @snapshots
+  proved require 0 < slot < min(@snapshots, @job.end_step())
   claim before io.Folder.create_new(_, name, _, _, _) { name == slot_name(slot) }
   claim before io.File.add(_, file) { file == contents.state_file(@job, @snapshots, state) }
   claim io.File.add.calls.size <= 1
@@ -223,14 +225,14 @@ pub fn Workspace.store(self, slot: Int, state: Ocean) {
 }
 
 pub fn Workspace.discard(self, slot: Int) {
-  proved require slot > 0
+  proved require 0 < slot < @job.end_step()
   claim before io.Folder.remove(_, name, _) { name == slot_name(slot) }
 
   @folder.remove(slot_name(slot), durable: false)
 }
 
 pub fn Workspace.move_down(self, from: Int, to: Int) {
-  proved require from > 0 and 0 < to < @snapshots
+  proved require 0 < from < @job.end_step() and 0 < to < min(@snapshots, @job.end_step())
   claim before io.Folder.rename(_, old_name, name, _, _) {
     old_name == slot_name(from) and name == slot_name(to)
   }
@@ -241,9 +243,12 @@ pub fn Workspace.move_down(self, from: Int, to: Int) {
 // Makes the discards so far survive a power cut. Saving the trace does that too.
 pub fn Workspace.sync(self) { @folder.sync() }
 
-// Lists the slots after the starting state's that have a file, in order.
+// Lists the job's slots after the starting state's that have a file, in order.
 pub fn Workspace.later_slots(self) -> List<LaterSlot> {
-  @folder.list_names().filter_map(name => later_slot_named(name)).sorted()
+  claim if succeeds { result.all(slot => slot < @job.end_step()) }
+
+  named = @folder.list_names().filter_map(name => later_slot_named(name))
+  named.filter(slot => slot < @job.end_step()).sorted()
 }
 
 pub type LaterSlot = Int where it > 0
@@ -258,7 +263,7 @@ pub fn Workspace.load_trace(self) -> Progress? {
   claim before io.Folder.read(_, name, _) { name == trace_name }
   claim if succeeds {
     if result is some(trace) {
-      any io.Folder.read(_, _, _) returned file {
+      trace.remaining() <= @job.end_step() and any io.Folder.read(_, _, _) returned file {
         identical(contents.trace_in(file, @job), some(trace))
       }
     } else {
@@ -267,7 +272,9 @@ pub fn Workspace.load_trace(self) -> Progress? {
   }
 
   file = try read_if_there(@folder, trace_name)
-  contents.trace_in(file, @job) else fail Problem.damaged_trace
+  traced = contents.trace_in(file, @job) else fail Problem.damaged_trace
+  if traced.remaining() > @job.end_step() { fail Problem.damaged_trace }
+  traced
 }
 
 // This is the moment that a step is consumed: the drifters, any tallies and the count of remaining

@@ -6,7 +6,7 @@ with Fs, Disk, FileInfo, FileControl = FakeDisk.new()
 
 fn job_with(seed: u64) -> Job {
   Job {
-    debris: :lone(Lone { found: Point { x: 700.0, y: 400.0 }, steps: 9 }),
+    debris: :lone(Lone { found: Point { x: 700.0, y: 400.0 }, steps: 11 }),
     grid: :coarse,
     drifters: 3,
     seed,

@@ -288,3 +288,31 @@ test "a lower number makes room for itself on a disk that's full" {
   Fs.free_bytes = 0
   expect run_job("sea", job, 2) == expected
 }
+
+fn late_job(find: Str) -> Job {
+  listed = finds.parse(find) catch _ { panic("it's valid") }
+  Job { debris: :finds(listed), grid: :coarse, drifters: 3, seed: 7 }
+}
+
+// Stops a new run at this change to the disk, and returns what the next run costs. Returns none if
+// the first got as far as consuming a step.
+fn cost_after_stop(job: Job, snapshots: SlotCount, change: Int) -> Int? {
+  io.remove_tree("sea")
+  _ = open_job("sea", job, snapshots)
+  Fs.failing_changes = [Disk.changes_tried + change]
+  _ = run_job("sea", job, snapshots) catch io.Error(_) { Progress(job) }
+  Fs.failing_changes = []
+  if io.exists("sea/trace") { return none }
+  _ = run_job("sea", job, snapshots)
+  logged_cost()
+}
+
+// What one more change saves is what a kill just before that change would repeat.
+test "a kill on the way to a late find repeats at most 500 forward steps" {
+  set_time_limit(120s)
+  (job, snapshots) = (late_job("net 300 480 1104 1 3"), each(3, 50))
+  var costs: List<Int> = [1103]
+  while cost_after_stop(job, snapshots, costs.size - 1) is some(cost) { costs.push(cost) }
+  for change in 1..costs.size { expect costs[change - 1] - costs[change] <= 500 }
+  expect costs[costs.size - 1] <= 2
+}

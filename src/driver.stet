@@ -20,6 +20,11 @@ pub spec fn has_read_right(job: Job) -> Bool {
     }
 }
 
+spec fn is_just_saved_or_loaded(step: Int) -> Bool {
+  (last Workspace.store(_, _, stored) returned _ and stored.step == step)
+    or (last Workspace.load(_, _) returned loaded and loaded?.step == step)
+}
+
 // Begins the job in this folder, or resumes it, and returns the finished trace.
 pub fn run(folder: Workspace, model: Model, is_verbose: Bool) -> Progress {
   proved require identical(model, Model(folder.job.grid))
@@ -67,6 +72,16 @@ pub fn run(folder: Workspace, model: Model, is_verbose: Bool) -> Progress {
   claim before Workspace.store(_, _, _) { Workspace.save_limit returned _ }
   claim before log_forecast(schedule) {
     Workspace.save_limit returned _ and schedule.slots == folder.snapshots
+  }
+
+  // With three snapshots or more, the model is never over 500 steps past a saved state while it's
+  // on its way to the first step.
+  claim never uses Model.state_after except [Ocean.advance_to]
+  claim before Ocean.advance_to(state, _, target) {
+    if folder.snapshots >= 3 and state.step < folder.job.first_step() {
+      is_just_saved_or_loaded(state.step)
+        and min(target, folder.job.first_step()) - state.step <= 500
+    }
   }
 
   // No drifter is moved by a sea that has blown up.

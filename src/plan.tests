@@ -156,3 +156,44 @@ test "with another number of slots at any step, the forecast is exact and no mor
     }
   }
 }
+
+// A run that has this many slots, and is killed after this many snapshots and consumed steps.
+data Turn { slots: FewSlots, stops: u8 }
+type FewSlots = Int where 1 <= it <= 8
+type LongStretch = Int where 1 <= it <= 4000
+
+test "however it's killed and its slots change, a kill before the first step costs at most 500" (
+  first: LongStretch,
+  length: LongStretch,
+  turns: [Turn; 4],
+) {
+  var plan = Plan.new(1, first + length, first)
+  for turn in turns {
+    before = plan
+    plan = Plan.new(turn.slots, before.remaining, first)
+    for step in before.kept[1..] { _ = plan.adopt(step) }
+    plan.make_room()
+
+    // Any number from three on carries on from where the model was.
+    if turn.slots >= 3 and before.latest().step < first { expect plan.kept == before.kept }
+
+    forecast = plan.forward_steps()
+    var spent = 0
+    for _ in 0..turn.stops {
+      if plan.remaining == first { break }
+      from = plan.latest().step
+      to = plan.next_snapshot()?.step else {
+        spent += plan.remaining - 1 - from
+        _ = plan.finish_step()
+        if turn.slots >= 3 { expect first - from <= 500 }
+        continue
+      }
+
+      spent += to - from
+      if turn.slots >= 3 { expect min(to, first) - from <= 500 }
+    }
+
+    expect spent + follow_to_end(plan) == forecast
+    expect forecast <= binomial.forward_steps_down_to(first, before.remaining, turn.slots)
+  }
+}

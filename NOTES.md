@@ -14,7 +14,8 @@ None.
    snapshots their runs were given.
 5. A run carries on from what survived, and repeats no more calculation than the binomial schedule
    needs. With finds, that's no more than a job of N steps takes, nor, with two snapshots or more,
-   than L plus a job of N − L steps with one snapshot fewer.
+   than L plus a job of N − L steps with one snapshot fewer. A lower number of snapshots may cost up
+   to one more forward pass than the best choice of survivors would.
 6. A damaged file, or one from another job, never gets into my map.
 7. A find's map is the same, byte for byte, whatever other finds share its job.
 8. However often the run is killed, each of a find's drifters is counted exactly once at each age in
@@ -22,6 +23,8 @@ None.
 9. The number of snapshots that I gave last stays in force, however often the run is killed, until I
    give another. It counts as given, at the latest, once its run has logged its forecast.
 10. A run leaves my own files alone, unless README.md reserves their names.
+11. With three snapshots or more, a kill on the way to L repeats at most 500 forward steps, and rule 2
+    still holds.
 
 ## Other rules
 - Step k runs from state k to state k + 1, and the trace crosses it with state k's currents.
@@ -33,7 +36,9 @@ None.
   step STEP − A has been consumed. Steps in which no find drifts are consumed too.
 - Memory and disk use don't grow with the width of a find's range. Each step saves every find's
   drifters and counts, whether or not it's drifting then.
-- No snapshot is taken before step L, so a run that's killed before it gets there starts over.
+- A waypoint is in the forecast's list of snapshots, and `--verbose` logs it like any other. It's kept
+  until the next snapshot is whole, even if that's far beyond L, or else until step L is consumed.
+- Snapshots aren't synced, so a power cut may lose them, waypoints too. The 500 steps are for kills.
 - A title of over 110 characters is drawn smaller in its picture, so that it fits.
 - A file of finds that breaks a rule or can't be read is refused before anything is made or changed.
   Its numbers are digits alone, with no sign, and may begin with zeros. A comment needn't be UTF-8.
@@ -46,8 +51,9 @@ None.
   nor is the number of snapshots.
 - A run that's refused, or that finds the starting state or the trace damaged, doesn't change the
   number of snapshots.
-- With a lower number, a run keeps the earliest snapshots that fit. With any new number, it then gives
-  up as many of the latest as makes its plan cheapest. It doesn't try other choices.
+- With a lower number, a run keeps the earliest snapshots that fit, but no waypoint if the number is
+  one or two. With any new number, it then gives up as many of the latest as makes its plan cheapest.
+  It doesn't try other choices.
 - A changed number is remembered in the file `limit`, which isn't a snapshot. Without that file, the
   number is the one that the job began with. If it's damaged or another job's, a run without
   `--snapshots` stops, a run with it replaces the file, and a refusal gives no number.

@@ -78,6 +78,11 @@ The pass consumes steps N − 1 down to L, where N is the latest STEP and L is t
 Once it pays, one snapshot is kept at L, so that the steps before it aren't repeated. Whatever the
 ranges, the trace takes about 18 bytes for each drifter and 28 KB for each find, from the first step on.
 
+With three snapshots or more, the model saves a waypoint every 500 steps on its way to L, so a kill there
+repeats at most 500 forward steps. A waypoint counts as a snapshot, takes the place of the one before,
+and adds no forward steps. With one or two snapshots, a run that's killed on its way to L starts over,
+and so does one that's resumed with so few.
+
 ## What's proved
 - **The same map.** Whichever snapshots survived, and however many are allowed, a run saves the same
   states and traces as an unbroken run, bit for bit, and draws its maps from the same counts. What's
@@ -113,6 +118,9 @@ ranges, the trace takes about 18 bytes for each drifter and 28 KB for each find,
   The count of forward steps at the end of the log is the number that the run calculated. It's only
   tested that the formula gives the binomial minimum, that a run takes what was forecast, and that it
   keeps the survivors that help.
+- **The way to L.** With three snapshots or more, the model is never over 500 steps past the state that
+  it has just saved or loaded, until it gets to L. That this state survives a kill, and that the next run
+  carries on from it, is only tested.
 - **Saving a snapshot** only succeeds if its write did. That a failure then stops the run is only tested.
 
 Those rules rely on some things that are only tested:
@@ -147,6 +155,8 @@ check, but not that the model stays stable.
   plan gives up as many of the latest snapshots as makes it cheapest. It doesn't try other choices.
   With L above 0, a run costs its forecast and keeps both bounds, for every L up to 70 steps and 6
   snapshots, but its schedule isn't always the cheapest.
+- **Waypoints.** A run that's stopped at any change on its way to L, or really killed there, repeats at
+  most 500 steps. Resumed with any number, it costs its forecast. An unbroken run costs nothing more.
 - **Changing the number.** Under simulated faults, power cuts at each change and real kills, the folder
   remembers the old number or the new, the new once its forecast is logged, and keeps to the one that
   it remembers. A refused run changes nothing. After a change at any step of a 40-step job, the run

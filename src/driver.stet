@@ -117,12 +117,22 @@ pub fn run(folder: Workspace, model: Model, is_verbose: Bool) -> Progress {
       continue
     }
 
-    while schedule.next_snapshot() is some(snapshot) {
+    loop {
       invariant forward_steps + state.step - latest.step == Model.state_after.calls.size
       invariant if has_read_right(job) { is_right_state(job, state) }
 
+      free_slot = schedule.kept.size
+      snapshot = schedule.next_snapshot() else break
       state.advance_to(model, snapshot.step)
-      folder.store(snapshot.slot, state)
+
+      // A waypoint is only discarded once the next snapshot is whole. Moving that straight over it
+      // would make ext4 write each one out, which is slower.
+      folder.store(free_slot, state)
+      if snapshot.slot != free_slot {
+        folder.discard(snapshot.slot)
+        folder.move_down(free_slot, snapshot.slot)
+      }
+
       if is_verbose {
         Log.line("kept step {snapshot.step} in slot {snapshot.slot}")
       }

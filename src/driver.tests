@@ -21,6 +21,14 @@ fn finds_job() -> Job {
   Job { debris: :finds(listed), grid: :coarse, drifters: 3, seed: 7 }
 }
 
+fn late_job(find: Str) -> Job {
+  listed = finds.parse(find) catch _ { panic("it's valid") }
+  Job { debris: :finds(listed), grid: :coarse, drifters: 3, seed: 7 }
+}
+
+// It takes a waypoint at step 500, and then a snapshot of step 501 in its place.
+fn waypoint_job() -> Job { late_job("net 300 480 503 1 2") }
+
 fn open_job(path: Path, job: Job, snapshots: SlotCount?) -> Workspace {
   Workspace.open(path, job, snapshots, () => Model(job.grid).start(job.seed))
 }
@@ -50,7 +58,8 @@ fn snapshots_on_disk() -> Int {
 
 test "whatever fails, there are never too many snapshots" {
   set_time_limit(120s)
-  (job, snapshots) = each((small_job(6), 1), (small_job(6), 3), (finds_job(), 3))
+  (job, snapshots) =
+    each((small_job(6), 1), (small_job(6), 3), (finds_job(), 3), (waypoint_job(), 3))
   always(
     () => snapshots_on_disk() <= snapshots,
     () => {
@@ -85,7 +94,8 @@ const most_changes = 60
 // `simulate` only cuts the power in a scene, where the disk can't be watched.
 test "a power cut at any change loses no consumed step, and keeps the limit and the start" {
   set_time_limit(120s)
-  (job, snapshots) = each((small_job(6), 1), (small_job(6), 3), (finds_job(), 3))
+  (job, snapshots) =
+    each((small_job(6), 1), (small_job(6), 3), (finds_job(), 3), (waypoint_job(), 3))
   expected = run_job("unbroken", job, snapshots)
   expect Disk.changes_tried <= most_changes
   Log.lines.clear()
@@ -289,17 +299,12 @@ test "a lower number makes room for itself on a disk that's full" {
   expect run_job("sea", job, 2) == expected
 }
 
-fn late_job(find: Str) -> Job {
-  listed = finds.parse(find) catch _ { panic("it's valid") }
-  Job { debris: :finds(listed), grid: :coarse, drifters: 3, seed: 7 }
-}
-
 // Stops a new run at this change to the disk, and returns what the next run costs. Returns none if
 // the first got as far as consuming a step.
 fn cost_after_stop(job: Job, snapshots: SlotCount, change: Int) -> Int? {
   io.remove_tree("sea")
   _ = open_job("sea", job, snapshots)
-  Fs.failing_changes = [Disk.changes_tried + change]
+  Fs.failing_changes = [change]
   _ = run_job("sea", job, snapshots) catch io.Error(_) { Progress(job) }
   Fs.failing_changes = []
   if io.exists("sea/trace") { return none }
@@ -315,4 +320,28 @@ test "a kill on the way to a late find repeats at most 500 forward steps" {
   while cost_after_stop(job, snapshots, costs.size - 1) is some(cost) { costs.push(cost) }
   for change in 1..costs.size { expect costs[change - 1] - costs[change] <= 500 }
   expect costs[costs.size - 1] <= 2
+}
+
+fn logged_forecast() -> Int? {
+  line = try Log.lines.last_where(line => line.starts_with("steps to trace"))
+  (try line.words().last()).to_int()
+}
+
+// The first job needs only step 1001, so it never takes a snapshot but its waypoints.
+test "a run that's stopped on its way resumes with any number, and costs its forecast" {
+  set_time_limit(120s)
+  job = late_job(each("net 300 480 1002 1 1", "net 300 480 1004 1 3"))
+  snapshots = each(1, 2, 3, 4)
+  expected = run_job("unbroken", job, 50)
+  _ = open_job("sea", job, 50)
+  Fs.failing_changes = [each(0..16)]
+  _ = run_job("sea", job, 50) catch io.Error(_) { expected }
+  Fs.failing_changes = []
+
+  folder = open_job("sea", job, snapshots)
+  furthest = folder.later_slots().filter_map(slot => folder.load(slot)?.step).max() else 0
+  expect run(folder, Model(job.grid), false) == expected
+  expect logged_cost() == logged_forecast()
+  if snapshots >= 3 { expect logged_cost() <= job.end_step() - furthest }
+  expect io.list_names("sea") == ["limit", "snapshot-0", "trace"]
 }

@@ -4,7 +4,16 @@
 // The snapshots form a stack. Slot 0 has the starting state, and each later slot has a later step.
 // The schedule depends only on that stack and on how many steps remain, so it's never saved: a run
 // that adopts the same snapshots makes the same choices.
+//
+// A snapshot from before the first step to consume is a waypoint. The schedule has no use for it,
+// but it limits what a kill loses. It only borrows slot 1, and the next snapshot takes its place.
+// So it never changes which steps an unbroken run calculates.
 import ./binomial { SlotCount, Step }
+
+const steps_between_waypoints = 500
+
+// The starting state's, the waypoint's, and one to write the next snapshot in.
+const slots_for_waypoints = 3
 
 pub data Snapshot { slot: Int, step: Step }
 
@@ -16,8 +25,13 @@ pub type Plan {
 }
   claim 1 <= @kept.size <= @slots
   claim @kept[0] == 0 and @first <= @remaining
-  claim every slot in 1..@kept.size { max(@first, slot) <= @kept[slot] }
+  claim every slot in 1..@kept.size { slot <= @kept[slot] }
   claim every slot in 1..@kept.size { @kept[slot - 1] < @kept[slot] < @remaining }
+  claim every slot in 1..@kept.size {
+    if @kept[slot] < @first {
+      @kept.size == 2 and @slots >= slots_for_waypoints and @first < @remaining
+    }
+  }
 
 pub fn Plan.new(slots: SlotCount, remaining: Step, first: Step = 0) -> Plan {
   require first <= remaining
@@ -29,10 +43,15 @@ pub fn Plan.latest(self) -> Snapshot {
   Snapshot { slot: @kept.size - 1, step: @kept[@kept.size - 1] }
 }
 
-// Takes a snapshot of this step into the plan, and returns the slot where it belongs. Returns none
-// if there's no room for it, or no use.
+fn Plan.has_waypoint(self) -> Bool { 0 < @latest().step < @first }
+fn Plan.uses_waypoints(self) -> Bool { @slots >= slots_for_waypoints and @first < @remaining }
+
+// Takes a snapshot of this step into the plan, and returns the slot where it belongs, which may be
+// a waypoint's. Returns none if there's no room for it, or no use.
 pub fn Plan.adopt(edit self, step: Step) -> Int? {
-  if @kept.size >= @slots or step < @first or not @latest().step < step < @remaining { return none }
+  if @kept.size >= @slots or not @latest().step < step < @remaining { return none }
+  if step < @first and not @uses_waypoints() { return none }
+  if @has_waypoint() { @kept.truncate(1) }
   @kept.push(step)
   @kept.size - 1
 }
@@ -50,24 +69,38 @@ pub fn Plan.make_room(edit self) {
 }
 
 // Chooses the next snapshot to take on the way from the latest one to the step that's due. Returns
-// none when the rest of the way needs no more.
+// none when the rest of the way needs no more. The slot after the latest is then free to write it
+// in, even if it belongs in a waypoint's.
 pub fn Plan.next_snapshot(edit self) -> Snapshot? {
+  require @remaining > @first
   claim @slots == old @slots and @first == old @first and @remaining == old @remaining
   claim if result is some(snapshot) {
-    snapshot.slot == old @kept.size and @kept == old @kept + [snapshot.step]
+    old @kept.size < @slots
+      and snapshot.slot == (if (old self).has_waypoint() { 1 } else { old @kept.size })
+      and @kept == (old @kept)[..snapshot.slot] + [snapshot.step]
   } else {
     @kept == old @kept
   }
 
-  latest = @latest()
-  length = @remaining - latest.step
-  if length < 2 { return none }
-
-  unvisited = max(@first - latest.step, 0)
-  step = latest.step + binomial.stride_down_to(unvisited, length, @slots - latest.slot)
+  step = @next_stop()
   if step == @remaining - 1 { return none }
-  @kept.push(step)
-  @latest()
+  slot = @adopt(step) else panic("the plan only stops where it has a slot")
+  Snapshot { slot, step }
+}
+
+// Returns the step of the next snapshot, or else the one that's due.
+fn Plan.next_stop(self) -> Step {
+  latest = @latest()
+  if @uses_waypoints() and @first - latest.step > steps_between_waypoints {
+    return latest.step + steps_between_waypoints
+  }
+
+  start = if @has_waypoint() { Snapshot { slot: 0, step: 0 } } else { latest }
+  length = @remaining - start.step
+  if length < 2 { return start.step }
+
+  unvisited = max(@first - start.step, 0)
+  start.step + binomial.stride_down_to(unvisited, length, @slots - start.slot)
 }
 
 // Notes that the step that was due has been consumed. Returns the slot that this frees, if any.
@@ -75,7 +108,7 @@ pub fn Plan.finish_step(edit self) -> Int? {
   require @remaining > @first
 
   latest = @latest()
-  is_spent = latest.slot > 0 and latest.step == @remaining - 1
+  is_spent = @has_waypoint() or (latest.slot > 0 and latest.step == @remaining - 1)
   if is_spent { @kept.truncate(latest.slot) }
   @remaining -= 1
   if is_spent { latest.slot } else { none }
@@ -96,6 +129,11 @@ fn Plan.forecasts(self) -> List<Int> {
   }
 
   claim result[0] == binomial.forward_steps_down_to(@first, @remaining, @slots)
+
+  if @has_waypoint() {
+    from_start = stretch_cost(@first, 0, @remaining, @slots)
+    return [from_start, from_start - @kept[1]]
+  }
 
   var costs = List<Int>(), earlier = 0
   for slot, step in @kept {
@@ -122,11 +160,12 @@ fn stretch_cost(first: Step, start: Step, end: Step, slots: SlotCount) -> Int {
 }
 
 // The cost of the steps before `end`. Each snapshot begins a stretch, which has its slot and the
-// later ones.
+// later ones. A waypoint just saves the steps before it, once.
 spec fn cost_of(kept: [Step], slots: SlotCount, first: Step, end: Step) -> Int {
   latest = kept.last() else return 0
   slot = kept.size - 1
   if latest > end or slot >= slots { return 0 }
+  if 0 < latest < first { return cost_of(kept[..slot], slots, first, end) - latest }
   cost_of(kept[..slot], slots, first, latest) + (try_cost(first, latest, end, slots - slot) else 0)
 }
 

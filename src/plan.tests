@@ -134,10 +134,23 @@ test "a snapshot that's spent, out of order or one too many isn't adopted" {
   expect plan.kept == [0, 5, 6]
 }
 
-test "a snapshot from before the earliest step to consume isn't adopted" {
+test "a waypoint is adopted until a later snapshot takes its place" {
   var plan = Plan.new(3, 10, first: 4)
+  expect [plan.adopt(2), plan.adopt(1), plan.adopt(3), plan.adopt(4)] == [1, none, 1, 1]
   expect plan.adopt(3) is none
-  expect plan.adopt(4) == 1
+  expect plan.kept == [0, 4]
+}
+
+test "a waypoint isn't adopted with two slots, or once the plan is finished" {
+  var plan = each(Plan.new(2, 10, first: 4), Plan.new(3, 4, first: 4))
+  expect plan.adopt(3) is none
+}
+
+test "waypoints add nothing to an unbroken run, even one that passes the first step again" {
+  (slots, first) = (each(1..=5), each(500, 501, 1000, 1001, 2345))
+  steps = first + each(1, 2, 40, 3000, 20_000)
+  expect follow_to_end(Plan.new(slots, steps, first))
+    == binomial.forward_steps_down_to(first, steps, slots)
 }
 
 test "with another number of slots at any step, the forecast is exact and no more than a new plan's" {

@@ -231,13 +231,18 @@ pub fn Workspace.discard(self, slot: Int) {
   @folder.remove(slot_name(slot), durable: false)
 }
 
+// A snapshot that has gone missing is noticed when it's next loaded.
 pub fn Workspace.move_down(self, from: Int, to: Int) {
   proved require 0 < from < @job.end_step() and 0 < to < min(@snapshots, @job.end_step())
   claim before io.Folder.rename(_, old_name, name, _, _) {
     old_name == slot_name(from) and name == slot_name(to)
   }
 
-  @folder.rename(slot_name(from), slot_name(to), durable: false)
+  @folder.rename(
+    slot_name(from),
+    slot_name(to),
+    durable: false,
+  ) catch io.Error { reason: :missing, .. } {}
 }
 
 // Makes the discards so far survive a power cut. Saving the trace does that too.

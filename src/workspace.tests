@@ -41,6 +41,12 @@ test "snapshots and the trace are there for the next run" {
   expect second.load_trace() == traced
 }
 
+test "a snapshot that goes missing just before it's moved doesn't stop the run" {
+  workspace = open_job("sea", 1)
+  workspace.move_down(2, 1)
+  expect workspace.load(1) is none
+}
+
 test "only a slot's own name is taken for a snapshot" {
   workspace = open_job("sea", 1)
   for name in ["snapshot-01", "snapshot--1", "snapshot-+1", "snapshot-1.bak", "snapshot-"] {

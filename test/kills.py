@@ -156,6 +156,46 @@ def check_changing(label, job, steps, pictures):
         assert Path(folder, name).read_bytes() == Path(unbroken, name).read_bytes(), name
 
 
+def check_late(snapshots):
+    """Kills a job of late finds soon after every fourth snapshot on its way to step 14,560."""
+    Path("late.txt").write_text("net 300 480 14600 1 40\n")
+    job, folder = "--finds late.txt --grid coarse", f"late-{snapshots}"
+    unbroken = subprocess.run(command(f"{folder}-unbroken", job, snapshots), capture_output=True)
+    cost = int(unbroken.stderr.split()[-1])
+    assert cost == {3: 14760, 50: 14599}[snapshots], cost
+    os.mkdir(folder)
+    watcher, delays, reached = watch(folder), random.Random(3), 0
+
+    while reached < 14560:
+        args = command(folder, job, snapshots)
+        run = subprocess.Popen(args, stdout=subprocess.DEVNULL, stderr=subprocess.PIPE, bufsize=0)
+        log = b""
+        while log.count(b"kept") < 4 and (line := run.stderr.readline()):
+            log += line
+        time.sleep(delays.uniform(0, 0.005))
+        run.kill()
+        log += run.communicate()[1]
+        assert int(re.search(rb"needed: (\d+)", log)[1]) <= cost - reached, log
+
+        reached = max(int(step) for step in re.findall(rb"kept step (\d+) in slot \d+\n", log))
+
+    last = subprocess.run(command(folder, job, None), check=True, capture_output=True)
+    assert last.stdout == unbroken.stdout
+    assert int(last.stderr.split()[-1]) == int(re.search(rb"needed: (\d+)", last.stderr)[1])
+    assert sorted(os.listdir(folder)) == ["origins-net.svg", "snapshot-0", "trace"]
+
+    on_disk = set()
+    for kind, name in changes(watcher):
+        if "snapshot" in name and kind in (CREATE, MOVED_TO):
+            on_disk.add(name)
+        if "snapshot" in name and kind in (DELETE, MOVED_FROM):
+            on_disk.remove(name)
+        assert len(on_disk) <= snapshots, on_disk
+
+
+check_late(3)
+check_late(50)
+
 Path("finds.txt").write_text("net 300 480 250 40 220\nraft 620 380 330 1 150\n")
 for case in [
     ("lone", "--steps 500", range(500), ["origins.svg"]),

@@ -763,3 +763,13 @@ test "a resumed run does the same with the user's files as without, and leaves t
     for _, path in paths { expect scenarios.read_file_bytes(path) == before.get(path) }
   })
 }
+
+test "the help warns that the origin may be outside the shading" with scenarios {
+  with_tool(() => {
+    expect run_command("--help").stdout
+      .replace("\n", " ")
+      .contains(
+        "With few drifters, or a long trace, the origin may well lie outside the shaded area."
+      )
+  })
+}

@@ -57,7 +57,7 @@ test "the report has north at the top, and ranks the squares" {
   expect lines[0] == "Where the debris found at 700 km east, 950 km north was 2.5 days earlier"
   expect lines[2] == "|###################                X                              ######|"
   expect lines[13] == "|                    o   @       .   :                                   |"
-  expect lines[27] == "X found  # land  Chance that it was within: @ 50%  o 80%  : 95%  . 100%"
+  expect lines[27] == "X found  # land  Share of drifters within: @ 50%  o 80%  : 95%  . 100%"
   expect lines[29..] == [
     "The likeliest 80 km squares:",
     "   50.0%  around 520 km east, 520 km north",

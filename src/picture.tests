@@ -28,6 +28,7 @@ fn fill_of(picture: Str, start: Str) -> Text {
 
 test "the legend gives each band the color of its tiles, which nothing else has" {
   picture = one_tile_of_each_band()
+  expect picture.contains(">Share of drifters within<")
   for index, percent in [50, 80, 95, 100] {
     tile = fill_of(picture, "<rect x=\"{400 + 20 * index}\" y=\"440\"")
     x = 260 + 130 * index

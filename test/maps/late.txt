@@ -25,7 +25,7 @@ drum: where the debris found at 800 km east, 500 km north on day 10000.25 was 0.
 |##########                                            ##################|
 |##########                                          ####################|
 +------------------------------------------------------------------------+
-X found  # land  Chance that it was within: @ 50%  o 80%  : 95%  . 100%
+X found  # land  Share of drifters within: @ 50%  o 80%  : 95%  . 100%
 
 The likeliest 80 km squares:
    91.1%  around 760 km east, 520 km north
@@ -61,7 +61,7 @@ hull: where the debris found at 200 km east, 400 km north on day 9982.5 was 5 to
 |##########                                            ##################|
 |##########                                          ####################|
 +------------------------------------------------------------------------+
-X found  # land  Chance that it was within: @ 50%  o 80%  : 95%  . 100%
+X found  # land  Share of drifters within: @ 50%  o 80%  : 95%  . 100%
 
 The likeliest 80 km squares:
    84.0%  around 200 km east, 360 km north

@@ -25,7 +25,7 @@ net: where the debris found at 300 km east, 480 km north on day 25 was 10 to 25 
 |##########                                            ##################|
 |##########                                          ####################|
 +------------------------------------------------------------------------+
-X found  # land  Chance that it was within: @ 50%  o 80%  : 95%  . 100%
+X found  # land  Share of drifters within: @ 50%  o 80%  : 95%  . 100%
 
 The likeliest 80 km squares:
    22.6%  around 120 km east, 280 km north
@@ -61,7 +61,7 @@ buoy-7: where the debris found at 620 km east, 380 km north on day 40 was 10 to 
 |##########                                            ##################|
 |##########                                          ####################|
 +------------------------------------------------------------------------+
-X found  # land  Chance that it was within: @ 50%  o 80%  : 95%  . 100%
+X found  # land  Share of drifters within: @ 50%  o 80%  : 95%  . 100%
 
 The likeliest 80 km squares:
    22.1%  around 360 km east, 520 km north
@@ -97,7 +97,7 @@ crate: where the debris found at 1100 km east, 600 km north on day 40 was 1 day 
 |##########                                            ##################|
 |##########                                          ####################|
 +------------------------------------------------------------------------+
-X found  # land  Chance that it was within: @ 50%  o 80%  : 95%  . 100%
+X found  # land  Share of drifters within: @ 50%  o 80%  : 95%  . 100%
 
 The likeliest 80 km squares:
   100.0%  around 1080 km east, 600 km north

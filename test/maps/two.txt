@@ -25,7 +25,7 @@ net: where the debris found at 300 km east, 480 km north on day 15 was 7.5 to 15
 |##########                                            ##################|
 |##########                                          ####################|
 +------------------------------------------------------------------------+
-X found  # land  Chance that it was within: @ 50%  o 80%  : 95%  . 100%
+X found  # land  Share of drifters within: @ 50%  o 80%  : 95%  . 100%
 
 The likeliest 80 km squares:
    40.1%  around 120 km east, 440 km north
@@ -61,7 +61,7 @@ crate: where the debris found at 1100 km east, 600 km north on day 11 was 2 to 3
 |##########                                            ##################|
 |##########                                          ####################|
 +------------------------------------------------------------------------+
-X found  # land  Chance that it was within: @ 50%  o 80%  : 95%  . 100%
+X found  # land  Share of drifters within: @ 50%  o 80%  : 95%  . 100%
 
 The likeliest 80 km squares:
    96.7%  around 1080 km east, 600 km north

@@ -54,3 +54,30 @@ test "a find's picture has its title, which is smaller if it's too long to fit" 
   title = "{name}: where the debris found at 300 km east, 480 km north on day 25.25 was 10 to 25 days earlier"
   expect svg(Origins.of_find(find, Tally())).contains("font-size=\"{size}\">{title}</text>")
 }
+
+type Crowd = (u8, u8)
+
+// The maps know no more than where the traced drifters are, so that's all that a legend may say.
+test "the legend's words are true of the drifters, however few there are" (crowds: [Crowd; 6]) {
+  var drifters: List<Point> = [Point { x: 405.0, y: 505.0 }]
+  for (column, size) in crowds {
+    drifters.grow_by(size, Point { x: 405.0 + 20.0 * F64(column % 8), y: 505.0 })
+  }
+
+  map = Origins.of_drifters(Point { x: 700.0, y: 900.0 }, 4, drifters)
+  picture = svg(map)
+  for shown in [copy picture, origins.report(map)] {
+    expect shown.count("Share of drifters within") == 1
+    expect not shown.lower_ascii().contains("chance")
+  }
+
+  var colors = List<Text>()
+  for index, percent in [50, 80, 95, 100] {
+    colors.push(fill_of(picture, "<rect x=\"{260 + 130 * index}\" y=\"1012\""))
+    within = drifters.count(drifter => {
+      colors.has(fill_of(picture, "<rect x=\"{drifter.x - 5.0}\" y=\"440\""))
+    })
+
+    expect within * 100 >= percent * drifters.size
+  }
+}

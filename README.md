@@ -9,7 +9,10 @@ that survived, and ends with the same map.
     tmp/main tmp/sea          # traces 90 days with 6 snapshots, in a second or two
 
 It prints the map as text, with the likeliest places, and saves a picture as origins.svg in the
-folder. This kills a longer job, and resumes it:
+folder. The percentages are shares of the drifters that were traced, and not chances. With few drifters,
+or a long trace, the origin may well lie outside the shaded area.
+
+This kills a longer job, and resumes it:
 
     timeout -s KILL 2 tmp/main tmp/year --steps 1460 --snapshots 5 --east 300 --north 480
     tmp/main tmp/year --steps 1460 --snapshots 5 --east 300 --north 480

@@ -130,6 +130,9 @@ claim never uses files except [
 
 // Traces drifting debris back to its likely origins. Run the same command again to resume.
 //
+// The map shades where the traced drifters are, and its percentages are shares of them.
+// With few drifters, or a long trace, the origin may well lie outside the shaded area.
+//
 // You can give another --snapshots when you resume, and get the same maps. The folder remembers it,
 // and a run without --snapshots uses the number that was given last, or 6 for a new job.
 //

@@ -70,6 +70,9 @@ pub fn Tiles.center(self, tile: Int) -> Point {
   }
 }
 
+// A share isn't a chance, since further drifters may end where none of the traced ones did.
+pub const legend_caption = "Share of drifters within"
+
 // Together with the bands above it, a band has at least this share of the counts.
 pub table Band | percent: Int | symbol: Str {
   likeliest    | 50           | "@"
@@ -130,7 +133,7 @@ fn likeliest_squares(counted: Tally) -> Text {
 // Returns the map as text for a terminal.
 pub fn report(map: Origins) -> Text {
   key = Band.all.map(band => "{band.symbol} {band.percent}%").join("  ")
-  legend = "X found  # land  Chance that it was within: {key}"
+  legend = "X found  # land  {legend_caption}: {key}"
   "{map.title}\n{drawing(map.found, map.tally)}{legend}\n\n{likeliest_squares(map.tally)}"
 }
 

@@ -83,7 +83,7 @@ pub fn svg(map: Origins) -> Text {
     {grid_lines()}
     <circle cx="{found_x}" cy="{found_y}" r="10" fill="#fff" stroke="#0b1420" stroke-width="4"/>
     <text x="{found_x}" y="{found_y - 20.0}" text-anchor="middle" stroke="#0b1420" stroke-width="5" paint-order="stroke">found</text>
-    <text x="0" y="{height_km + 71}">Chance that it was within</text>
+    <text x="0" y="{height_km + 71}">{origins.legend_caption}</text>
     {Band.all.map(band => legend_entry(band))}
     <text x="{width_km}" y="{height_km + 71}" text-anchor="end">Distances are in km</text>
     </svg>

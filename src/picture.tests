@@ -81,3 +81,76 @@ test "the legend's words are true of the drifters, however few there are" (crowd
     expect within * 100 >= percent * drifters.size
   }
 }
+
+// The advance of each character from ' ' to '~' in DejaVuSans.ttf, in 2,048ths of the font's size.
+const dejavu_advances: List<Int> = [
+  651, 821, 942, 1716, 1303, 1946, 1597, 563, 799, 799, 1024, 1716, 651, 739, 651, 690, 1303, 1303,
+  1303, 1303, 1303, 1303, 1303, 1303, 1303, 1303, 690, 690, 1716, 1716, 1716, 1087, 2048, 1401,
+  1405, 1430, 1577, 1294, 1178, 1587, 1540, 604, 604, 1343, 1141, 1767, 1532, 1612, 1235, 1612,
+  1423, 1300, 1251, 1499, 1401, 2025, 1403, 1251, 1403, 799, 690, 799, 1716, 1024, 1024, 1255, 1300,
+  1126, 1300, 1260, 721, 1300, 1298, 569, 569, 1186, 569, 1995, 1298, 1253, 1300, 1300, 842, 1067,
+  803, 1298, 1212, 1675, 1212, 1212, 1075, 1303, 690, 1303, 1716,
+]
+
+// A line of text, and the room that it takes in that font.
+data Line { words: Text, size: F64, left: F64, right: F64, top: F64, bottom: F64 }
+
+fn number_in(tag: Str, attribute: Str) -> F64? {
+  (try tag.cut_text(" {attribute}=\"").1).cut('"').0.to_float()
+}
+
+fn line_at(words: Str, tag: Str, size: F64) -> Line {
+  (some(x), some(y)) = (number_in(tag, "x"), number_in(tag, "y")) else panic("it has a place")
+
+  // These are the only pairs here that kerning moves apart.
+  kerning = 38 * (words.count("o-") + words.count("-o"))
+  width = F64(words.bytes.sum(c => dejavu_advances[c - ' ']) + kerning) * size / 2048.0
+  share_before = if tag.contains(`"middle"`) {
+    0.5
+  } else if tag.contains(`"end"`) {
+    1.0
+  } else {
+    0.0
+  }
+
+  left = x - share_before * width
+  outline = (number_in(tag, "stroke-width") else 0.0) / 2.0
+  Line {
+    words,
+    size,
+    left: left - outline,
+    right: left + width + outline,
+    top: y - 0.93 * size - outline,
+    bottom: y + 0.24 * size + outline,
+  }
+}
+
+fn lines_of(picture: Str) -> List<Line> {
+  var lines = List<Line>()
+  for element in picture.split_text("<text").list()[1..] {
+    (tag, some(inside)) = element.cut_text("</text>").0.cut('>') else panic("the tag ends")
+    size = number_in(tag, "font-size") else 20.0
+    if not inside.contains("<tspan") { lines.push(line_at(inside, tag, size)) }
+    for span in inside.split_text("<tspan").list()[1..] {
+      (span_tag, some(words)) = span.cut_text("</tspan>").0.cut('>') else panic("the tag ends")
+      lines.push(line_at(words, span_tag, size))
+    }
+  }
+
+  lines
+}
+
+fn Line.is_whole(self) -> Bool {
+  -70.0 <= @left and @right <= 1490.0 and -70.0 <= @top and @bottom <= 1060.0
+}
+
+fn map_of(line: Str) -> Origins {
+  listed = finds.parse(line) catch _ { panic("it's valid") }
+  Origins.of_find(listed[0], Tally())
+}
+
+test "the container door's title is whole" {
+  title = lines_of(svg(map_of("container-door 1100 600 401 41 121")))[0]
+  expect title.words.ends_with("30.25 days earlier")
+  expect title.is_whole()
+}

@@ -1,4 +1,5 @@
 import ./finds
+import ./binomial
 
 test "a tile and the place of the find are drawn with north at the top" {
   found = Point { x: 700.0, y: 900.0 }
@@ -153,4 +154,39 @@ test "the container door's title is whole" {
   title = lines_of(svg(map_of("container-door 1100 600 401 41 121")))[0]
   expect title.words.ends_with("30.25 days earlier")
   expect title.is_whole()
+}
+
+fn Line.overlaps(self, other: Line) -> Bool {
+  @left < other.right and other.left < @right and @top < other.bottom and other.top < @bottom
+}
+
+fn expect_readable(map: Origins) {
+  lines = lines_of(svg(map))
+  expect lines.map(line => line.words).join(" ").starts_with("{map.title} 0 ")
+  for index, line in lines {
+    expect line.is_whole() and line.size >= 20.0
+    expect not lines[..index].any(earlier => earlier.overlaps(line))
+  }
+}
+
+const name_characters = "mwabcdefghijklnopqrstuvxyz0123456789-"
+
+test "any find's title is whole, clear of other text, and no smaller than it" (
+  pattern: [u8; 3],
+  name_size: u8,
+  steps: [binomial.StepCount; 3],
+) {
+  name = List.filled_by(1 + name_size % 32, at => name_characters[pattern[at % 3] % 37])
+  [youngest, oldest, step] = steps.sorted() else panic("there are three")
+  expect_readable(map_of("{name.utf8_lossy()} 1100 600 {step} {youngest} {oldest}"))
+}
+
+test "so is the title for any length of name, with the fewest steps or the most" {
+  name = each("m", "w", "i", "8", "o-").repeat(32)[..each(1..=32)]
+  steps = each("1 1 1", "401 41 121", "999999999 999999997 999999999", "1000000000 1 1000000000")
+  expect_readable(map_of("{name} 1100 600 {steps}"))
+}
+
+test "so is a lone job's title" (steps: binomial.StepCount) {
+  expect_readable(Origins.of_drifters(Point { x: 1100.0, y: 600.0 }, steps, []))
 }

@@ -39,7 +39,8 @@ None.
 - A waypoint is in the forecast's list of snapshots, and `--verbose` logs it like any other. It's kept
   until the next snapshot is whole, even if that's far beyond L, or else until step L is consumed.
 - Snapshots aren't synced, so a power cut may lose them, waypoints too. The 500 steps are for kills.
-- A title of over 110 characters is drawn smaller in its picture, so that it fits.
+- A title that wouldn't fit its picture in DejaVu Sans is drawn smaller, down to the size of the other
+  text. If that isn't enough, it takes two lines.
 - A file of finds that breaks a rule or can't be read is refused before anything is made or changed.
   Its numbers are digits alone, with no sign, and may begin with zeros. A comment needn't be UTF-8.
   It may be a pipe. It can't be in a new job's folder, which has to be empty.

@@ -6,6 +6,9 @@ import ./tally { Tally }
 
 const tile_km = 20
 const grid_line_km = 160
+const text_size = 20
+const title_size = 28
+const title_room = width_km + 40
 
 table color(band: Band) -> Str {
   :likeliest => "#ffe08a"
@@ -66,15 +69,43 @@ fn legend_entry(band: Band) -> Html {
     """
 }
 
-// About 110 characters fit at the full size, and a long name would push the ages off the edge.
-fn title_size(title: Str) -> Int { 28 * 110 / max(title.size, 110) }
+// The most room that a title's character takes in DejaVu Sans, which is wider than most fonts. It's
+// in hundredths of the font's size.
+table character_width(character: u8) -> Int {
+  'i' or 'j' or 'l'        => 28
+  ' ' or ',' or '.'        => 32
+  ':' or 'f'               => 36
+  '-' or 'r' or 't'        => 42
+  'c' or 's' or 'z'        => 55
+  'k' or 'v' or 'x' or 'y' => 60
+  'a' or 'e' or 'o'        => 62
+  'w'                      => 82
+  'm' or 'W'               => 99
+  else                     => 64
+}
+
+// A long title is drawn smaller. If it would be smaller than the other text, it takes two lines.
+fn heading(title: Str) -> Html {
+  size =
+    min(title_size, 100 * title_room / title.bytes.sum(character => character_width(character)))
+  if size >= text_size {
+    return """
+      <text x="0" y="-26" font-size="{size}">{title}</text>
+      """
+  }
+
+  gap = title[..title.size / 2].find_last(' ') else panic("a name is under half of its title")
+  """
+    <text font-size="{text_size}"><tspan x="0" y="-44">{title[..gap]}</tspan> <tspan x="0" y="-19">{title[gap + 1..]}</tspan></text>
+    """
+}
 
 pub fn svg(map: Origins) -> Text {
   (found_x, found_y) = (map.found.x, down(map.found.y))
   page: Html = """
-    <svg xmlns="http://www.w3.org/2000/svg" viewBox="-70 -70 1560 1130" font-family="sans-serif" font-size="20" fill="#dfe7ef">
+    <svg xmlns="http://www.w3.org/2000/svg" viewBox="-70 -70 1560 1130" font-family="sans-serif" font-size="{text_size}" fill="#dfe7ef">
     <rect x="-70" y="-70" width="1560" height="1130" fill="#0b1420"/>
-    <text x="0" y="-26" font-size="{title_size(map.title)}">{map.title}</text>
+    {heading(map.title)}
     <svg width="{width_km}" height="{height_km}">
     <rect width="{width_km}" height="{height_km}" fill="#12304d"/>
     <g shape-rendering="crispEdges">{shaded_tiles(map.tally)}</g>

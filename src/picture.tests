@@ -49,7 +49,7 @@ test "the land, the scale and the title agree with the chart and the job" {
 }
 
 test "a find's picture has its title, which is smaller if it's too long to fit" {
-  (name, size) = each(("net", 28), ("abcdefghijklmnopqrstuvwxyz-01239", 24))
+  (name, size) = each(("net", 28), ("abcdefghijklmnopqrstuvwxyz-01239", 22))
   found = Point { x: 300.0, y: 480.0 }
   find = finds.Find { name, found, step: 101, youngest: 40, oldest: 100 }
   title = "{name}: where the debris found at 300 km east, 480 km north on day 25.25 was 10 to 25 days earlier"
@@ -181,10 +181,15 @@ test "any find's title is whole, clear of other text, and no smaller than it" (
   expect_readable(map_of("{name.utf8_lossy()} 1100 600 {step} {youngest} {oldest}"))
 }
 
-test "so is the title for any length of name, with the fewest steps or the most" {
-  name = each("m", "w", "i", "8", "o-").repeat(32)[..each(1..=32)]
+test "so is the title for a name of any one character, with the fewest steps or the most" {
+  at = each(0..name_characters.size)
+  name = name_characters[at..at + 1].repeat(each(1..=32))
   steps = each("1 1 1", "401 41 121", "999999999 999999997 999999999", "1000000000 1 1000000000")
   expect_readable(map_of("{name} 1100 600 {steps}"))
+}
+
+test "so is the title for a name that kerning widens" {
+  expect_readable(map_of("{"o-".repeat(16)[..each(1..=32)]} 1100 600 401 41 121"))
 }
 
 test "so is a lone job's title" (steps: binomial.StepCount) {

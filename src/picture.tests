@@ -195,3 +195,9 @@ test "so is the title for a name that kerning widens" {
 test "so is a lone job's title" (steps: binomial.StepCount) {
   expect_readable(Origins.of_drifters(Point { x: 1100.0, y: 600.0 }, steps, []))
 }
+
+test "the label of a find on the north shore is clear of the title" {
+  lines = lines_of(svg(Origins.of_drifters(Point { x: 895.0, y: 959.0 }, 40, [])))
+  label = lines.first_where(line => line.words == "found") else panic("there's a label")
+  expect not label.overlaps(lines[0])
+}

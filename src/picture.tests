@@ -201,3 +201,40 @@ test "the label of a find on the north shore is clear of the title" {
   label = lines.first_where(line => line.words == "found") else panic("there's a label")
   expect not label.overlaps(lines[0])
 }
+
+// Tries both the shortest kind of title and the longest, which takes two lines.
+fn expect_well_labeled(east: Int, north: Int) {
+  found = Point { x: F64(east), y: F64(north) }
+  if not chart.is_sea(found) { return }
+  longest = map_of("{"m".repeat(32)} {east} {north} 999999999 999999997 999999999")
+  for map in [Origins.of_drifters(found, 40, []), longest] {
+    expect_readable(map)
+
+    // The mark's radius is 12 with its outline. The label is just above it or just below.
+    label =
+      lines_of(svg(map)).first_where(line => line.words == "found") else panic("there's a label")
+    y = 960.0 - found.y
+    expect label.left <= found.x <= label.right
+    expect 12.0 <= max(y - label.bottom, label.top - y) <= 20.0
+  }
+}
+
+test "anywhere at sea, the label is whole, beside its mark and clear of other text" (
+  east: u16,
+  north: u16,
+) {
+  expect_well_labeled(east % 1440, north % 960)
+}
+
+test "so is the label near each edge of the chart" {
+  inward = each(1..=45)
+  for along in 1..1440 by 157 {
+    expect_well_labeled(along, inward)
+    expect_well_labeled(along, 960 - inward)
+  }
+
+  for along in 290..680 by 23 {
+    expect_well_labeled(inward, along)
+    expect_well_labeled(1440 - inward, along)
+  }
+}

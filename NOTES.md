@@ -41,6 +41,8 @@ None.
 - Snapshots aren't synced, so a power cut may lose them, waypoints too. The 500 steps are for kills.
 - A title that wouldn't fit its picture in DejaVu Sans is drawn smaller, down to the size of the other
   text. If that isn't enough, it takes two lines.
+- The label "found" is centered above its mark. It's below it within 42 km of the north edge, and moves
+  east within 32 km of the west edge.
 - A file of finds that breaks a rule or can't be read is refused before anything is made or changed.
   Its numbers are digits alone, with no sign, and may begin with zeros. A comment needn't be UTF-8.
   It may be a pipe. It can't be in a new job's folder, which has to be empty.

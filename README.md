@@ -167,6 +167,8 @@ check, but not that the model stays stable.
   aren't always the best choice.
 - **Finds:** the file's rules and messages, the titles, that memory and the trace don't grow with a
   range, and a job of 100 finds and ten million drifters.
+- **A picture's text** is whole, and no line of it covers another, for drawn names, steps and places, the
+  longest titles and places along each edge. That goes by the widths of DejaVu Sans's characters.
 - **Older folders.** A job whose number never changes writes the same files as it always did. One that
   an older program left half done, with finds or without, resumes with its own number or another.
 - **The version.** It has to be raised by hand when the arithmetic changes. To catch that, tests pin

@@ -100,8 +100,19 @@ fn heading(title: Str) -> Html {
     """
 }
 
+// The label is centered above the mark, unless it would then cross the chart's north edge into the
+// title, or its west edge into the scale.
+fn mark(found: Point) -> Html {
+  (x, y) = (found.x, down(found.y))
+  (label_half_width, room_above) = (32.0, 42.0)
+  label_y = if y >= room_above { y - 20.0 } else { y + 36.0 }
+  """
+    <circle cx="{x}" cy="{y}" r="10" fill="#fff" stroke="#0b1420" stroke-width="4"/>
+    <text x="{max(x, label_half_width)}" y="{label_y}" text-anchor="middle" stroke="#0b1420" stroke-width="5" paint-order="stroke">found</text>
+    """
+}
+
 pub fn svg(map: Origins) -> Text {
-  (found_x, found_y) = (map.found.x, down(map.found.y))
   page: Html = """
     <svg xmlns="http://www.w3.org/2000/svg" viewBox="-70 -70 1560 1130" font-family="sans-serif" font-size="{text_size}" fill="#dfe7ef">
     <rect x="-70" y="-70" width="1560" height="1130" fill="#0b1420"/>
@@ -112,8 +123,7 @@ pub fn svg(map: Origins) -> Text {
     <g fill="#6f8267">{chart.lands.map(land => land_shape(land))}</g>
     </svg>
     {grid_lines()}
-    <circle cx="{found_x}" cy="{found_y}" r="10" fill="#fff" stroke="#0b1420" stroke-width="4"/>
-    <text x="{found_x}" y="{found_y - 20.0}" text-anchor="middle" stroke="#0b1420" stroke-width="5" paint-order="stroke">found</text>
+    {mark(map.found)}
     <text x="0" y="{height_km + 71}">{origins.legend_caption}</text>
     {Band.all.map(band => legend_entry(band))}
     <text x="{width_km}" y="{height_km + 71}" text-anchor="end">Distances are in km</text>

@@ -94,7 +94,7 @@ fn heading(title: Str) -> Html {
       """
   }
 
-  gap = title[..title.size / 2].find_last(' ') else panic("a name is under half of its title")
+  gap = title.find_bytes(" on day ") else panic("only a find's title is this long")
   """
     <text font-size="{text_size}"><tspan x="0" y="-44">{title[..gap]}</tspan> <tspan x="0" y="-19">{title[gap + 1..]}</tspan></text>
     """

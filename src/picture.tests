@@ -196,6 +196,11 @@ test "so is a lone job's title" (steps: binomial.StepCount) {
   expect_readable(Origins.of_drifters(Point { x: 1100.0, y: 600.0 }, steps, []))
 }
 
+test "a title that takes two lines is broken between the place and the day" {
+  lines = lines_of(svg(map_of("{"m".repeat(32)} 1100 600 401 41 121")))
+  expect lines[1].words == "on day 100.25 was 10.25 to 30.25 days earlier"
+}
+
 test "the label of a find on the north shore is clear of the title" {
   lines = lines_of(svg(Origins.of_drifters(Point { x: 895.0, y: 959.0 }, 40, [])))
   label = lines.first_where(line => line.words == "found") else panic("there's a label")

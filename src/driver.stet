@@ -1,4 +1,5 @@
 // Carries out the plan: recomputes each state from the latest snapshot, and hands it to the trace.
+import io
 import ./answer { is_right_state, is_right_trace }
 import ./binomial { Step }
 import ./job { Job }
@@ -7,6 +8,7 @@ import ./plan { Plan }
 import ./progress { Progress }
 import ./trace { Trace }
 import ./workspace { Problem, Workspace }
+import ./contents
 
 // Each state and trace that has been read from the folder so far was right for its step. A run only
 // saves right ones, so this holds as long as a file that passes its checksum is one that a run
@@ -20,9 +22,22 @@ pub spec fn has_read_right(job: Job) -> Bool {
     }
 }
 
-spec fn is_just_saved_or_loaded(step: Int) -> Bool {
-  (last Workspace.store(_, _, stored) returned _ and stored.step == step)
-    or (last Workspace.load(_, _) returned loaded and loaded?.step == step)
+spec fn is_just_saved(step: Int) -> Bool {
+  last Workspace.store(_, _, stored) returned _ and stored.step == step
+}
+
+spec fn is_just_loaded(step: Int) -> Bool {
+  last Workspace.load(_, _) returned loaded and loaded?.step == step
+}
+
+spec fn is_later_slot(folder: Workspace, name: Str) -> Bool {
+  workspace.is_allowed_slot(name, folder.job.end_step())
+    and name != workspace.start_name
+    and name != workspace.limit_name
+}
+
+spec fn is_slot_to_fill(folder: Workspace, name: Str) -> Bool {
+  is_later_slot(folder, name) and workspace.is_allowed_slot(name, folder.snapshots)
 }
 
 // Begins the job in this folder, or resumes it, and returns the finished trace.
@@ -79,9 +94,27 @@ pub fn run(folder: Workspace, model: Model, is_verbose: Bool) -> Progress {
   claim never uses Model.state_after except [Ocean.advance_to]
   claim before Ocean.advance_to(state, _, target) {
     if folder.snapshots >= 3 and state.step < folder.job.first_step() {
-      is_just_saved_or_loaded(state.step)
+      (is_just_saved(state.step) or is_just_loaded(state.step))
         and min(target, folder.job.first_step()) - state.step <= 500
     }
+  }
+
+  // These are all the files that it touches, which is what main's claims about names rest on.
+  claim before io.Folder.create_new(_, name, _, _, _) { is_slot_to_fill(folder, name) }
+  claim before io.Folder.remove(_, name, _) { is_later_slot(folder, name) }
+  claim before io.Folder.rename(_, from, to, _, _) {
+    is_later_slot(folder, from) and is_slot_to_fill(folder, to)
+  }
+
+  claim before io.Folder.read(_, name, _) {
+    name == workspace.trace_name or workspace.is_allowed_slot(name, folder.job.end_step())
+  }
+
+  claim before io.Folder.save(_, name, file, _, _) {
+    name == workspace.trace_name
+      or (name == workspace.limit_name
+        and folder.remembered != folder.snapshots
+        and file == contents.limit_file(folder.job, folder.snapshots))
   }
 
   // No drifter is moved by a sea that has blown up.
@@ -117,28 +150,7 @@ pub fn run(folder: Workspace, model: Model, is_verbose: Bool) -> Progress {
       continue
     }
 
-    loop {
-      invariant forward_steps + state.step - latest.step == Model.state_after.calls.size
-      invariant if has_read_right(job) { is_right_state(job, state) }
-
-      free_slot = schedule.kept.size
-      snapshot = schedule.next_snapshot() else break
-      state.advance_to(model, snapshot.step)
-
-      // A waypoint is only discarded once the next snapshot is whole. Moving that straight over it
-      // would make ext4 write each one out, which is slower.
-      folder.store(free_slot, state)
-      if snapshot.slot != free_slot {
-        folder.discard(snapshot.slot)
-        folder.move_down(free_slot, snapshot.slot)
-      }
-
-      if is_verbose {
-        Log.line("kept step {snapshot.step} in slot {snapshot.slot}")
-      }
-    }
-
-    state.advance_to(model, schedule.remaining - 1)
+    advance(folder, model, edit schedule, edit state, is_verbose)
     forward_steps += state.step - latest.step
     traced.consume(state)
     folder.save_trace(traced)
@@ -151,6 +163,64 @@ pub fn run(folder: Workspace, model: Model, is_verbose: Bool) -> Progress {
   folder.sync()
   log_finish(forward_steps)
   traced
+}
+
+// Runs the model from the plan's latest snapshot to the step that's due, and takes the plan's
+// snapshots on the way.
+fn advance(
+  folder: Workspace,
+  model: Model,
+  edit schedule: Plan,
+  edit state: Ocean,
+  is_verbose: Bool,
+) {
+  proved require identical(model, Model(folder.job.grid))
+  proved require schedule.slots == folder.snapshots and schedule.remaining <= folder.job.end_step()
+  proved require state.step == schedule.latest().step
+
+  claim (schedule.slots, schedule.first, schedule.remaining)
+    == (old schedule.slots, old schedule.first, old schedule.remaining)
+
+  claim before Workspace.store(_, _, stored) {
+    if is_right_state(folder.job, old state) { is_right_state(folder.job, stored) }
+  }
+
+  claim before Ocean.advance_to(from, _, target) {
+    (from.step == old state.step or is_just_saved(from.step))
+      and if folder.snapshots >= 3 { min(target, old schedule.first) - from.step <= 500 }
+  }
+
+  claim if succeeds {
+    state.step == schedule.remaining - 1
+      and state.is_stable()
+      and Model.state_after.calls.size == state.step - old state.step
+      and if is_right_state(folder.job, old state) { is_right_state(folder.job, state) }
+  }
+
+  loop {
+    invariant state.step == schedule.latest().step
+    invariant state.step == old state.step or is_just_saved(state.step)
+    invariant Model.state_after.calls.size == state.step - old state.step
+    invariant if is_right_state(folder.job, old state) { is_right_state(folder.job, state) }
+
+    free_slot = schedule.kept.size
+    snapshot = schedule.next_snapshot() else break
+    state.advance_to(model, snapshot.step)
+
+    // A waypoint is only discarded once the next snapshot is whole. Moving that straight over it
+    // would make ext4 write each one out, which is slower.
+    folder.store(free_slot, state)
+    if snapshot.slot != free_slot {
+      folder.discard(snapshot.slot)
+      folder.move_down(free_slot, snapshot.slot)
+    }
+
+    if is_verbose {
+      Log.line("kept step {snapshot.step} in slot {snapshot.slot}")
+    }
+  }
+
+  state.advance_to(model, schedule.remaining - 1)
 }
 
 fn log_forecast(schedule: Plan) {

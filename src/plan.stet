@@ -40,6 +40,8 @@ pub fn Plan.new(slots: SlotCount, remaining: Step, first: Step = 0) -> Plan {
 }
 
 pub fn Plan.latest(self) -> Snapshot {
+  claim 0 <= result.slot <= result.step
+
   Snapshot { slot: @kept.size - 1, step: @kept[@kept.size - 1] }
 }
 
@@ -82,6 +84,11 @@ pub fn Plan.next_snapshot(edit self) -> Snapshot? {
     @kept == old @kept
   }
 
+  // With three slots or more, no stretch has over 500 steps before the first one to consume.
+  claim if @slots >= 3 {
+    min(result?.step else @remaining - 1, @first) - (old self).latest().step <= 500
+  }
+
   step = @next_stop()
   if step == @remaining - 1 { return none }
   slot = @adopt(step) else panic("the plan only stops where it has a slot")
@@ -106,6 +113,8 @@ fn Plan.next_stop(self) -> Step {
 // Notes that the step that was due has been consumed. Returns the slot that this frees, if any.
 pub fn Plan.finish_step(edit self) -> Int? {
   require @remaining > @first
+  claim @slots == old @slots and @first == old @first and @remaining == old @remaining - 1
+  claim if result is some(slot) { 0 < slot <= @remaining }
 
   latest = @latest()
   is_spent = @has_waypoint() or (latest.slot > 0 and latest.step == @remaining - 1)

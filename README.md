@@ -58,6 +58,8 @@ then, any snapshots beyond it are gone. A changed number is kept in the folder's
 that's damaged, give `--snapshots` again. Any other difference in the job is refused, changes nothing,
 and gives the folder's options with the number that it remembers.
 
+A lower number may cost up to one more forward pass than the best choice of snapshots to keep would.
+
 ## Many finds in one pass
 `--finds FILE` takes the place of `--east`, `--north` and `--steps`. The file lists 1 to 100 finds, in
 any order, with spaces or tabs between the words. Blank lines and those that begin with `#` are ignored.
@@ -110,9 +112,9 @@ and so does one that's resumed with so few.
   though for the number that a job of finds began with, that's partly only tested.
 - **The starting state's file** is never removed, renamed or saved over.
 - **Your own files.** Drafts aside, a run only removes or moves `snapshot-K` with K below the job's
-  number of steps. It only reads or writes those, `trace`, `limit`, and pictures named `origins.svg` or
-  `origins-NAME.svg`. That NAME is one of the job's finds, and that your files don't stop a resumed run,
-  is only tested.
+  number of steps. It only writes those, `trace`, `limit`, and pictures named `origins.svg` or
+  `origins-NAME.svg`. It's only tested that NAME is one of the job's finds, and that a resumed run goes
+  just as it would without your files.
 - **A snapshot, a trace or `limit` is only used** if it has this version's header, the right checksum
   and this job's options. The number of snapshots isn't one of those.
 - **The cost.** Whichever snapshots survived, the forecast is no more than the program's formula gives
@@ -169,8 +171,9 @@ check, but not that the model stays stable.
   range, and a job of 100 finds and ten million drifters.
 - **A picture's text** is whole, and no line of it covers another, for drawn names, steps and places, the
   longest titles and places along each edge. That goes by the widths of DejaVu Sans's characters.
-- **Older folders.** A job whose number never changes writes the same files as it always did. One that
-  an older program left half done, with finds or without, resumes with its own number or another.
+- **Older folders.** A job whose number never changes writes the same starting state and trace as it
+  always did. One that an older program left half done, with finds or without, resumes with its own
+  number or another, to the same maps but for the legend's words and the places of a picture's text.
 - **The version.** It has to be raised by hand when the arithmetic changes. To catch that, tests pin
   the results on every grid, for jobs of up to 800 steps, for a few steps near the billionth, and
   for one step of ten million drifters.

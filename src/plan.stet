@@ -71,8 +71,8 @@ pub fn Plan.make_room(edit self) {
 }
 
 // Chooses the next snapshot to take on the way from the latest one to the step that's due. Returns
-// none when the rest of the way needs no more. The slot after the latest is then free to write it
-// in, even if it belongs in a waypoint's.
+// none when the rest of the way needs no more. There's always a free slot to write it in, even if
+// it belongs in a waypoint's.
 pub fn Plan.next_snapshot(edit self) -> Snapshot? {
   require @remaining > @first
   claim @slots == old @slots and @first == old @first and @remaining == old @remaining

@@ -1,6 +1,6 @@
 // The folder that holds a job's files, and the only code that touches the disk.
 //
-// Each snapshot is written straight into its numbered slot, with no temporary copy. So the limit on
+// Each snapshot is written straight into a numbered slot, with no temporary copy. So the limit on
 // snapshots is a limit on slot numbers, and holds wherever a kill falls. A job has no use for more
 // slots than it has steps, so any further slot's name is the user's.
 //

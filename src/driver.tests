@@ -56,10 +56,7 @@ fn snapshots_on_disk() -> Int {
   Fs.files.count((path, _) => path.starts_with("sea/") and not path.contains("trace"))
 }
 
-test "whatever fails, there are never too many snapshots" {
-  set_time_limit(120s)
-  (job, snapshots) =
-    each((small_job(6), 1), (small_job(6), 3), (finds_job(), 3), (waypoint_job(), 3))
+fn expect_limit_kept_under_faults(job: Job, snapshots: SlotCount) {
   always(
     () => snapshots_on_disk() <= snapshots,
     () => {
@@ -68,6 +65,17 @@ test "whatever fails, there are never too many snapshots" {
       expect run_job("sea", job, snapshots) == run_job("unbroken", job, snapshots)
     },
   )
+}
+
+test "whatever fails, there are never too many snapshots" {
+  set_time_limit(120s)
+  (job, snapshots) = each((small_job(6), 1), (small_job(6), 3), (finds_job(), 3))
+  expect_limit_kept_under_faults(job, snapshots)
+}
+
+test "whatever fails, there are never too many snapshots with waypoints either" {
+  set_time_limit(120s)
+  expect_limit_kept_under_faults(waypoint_job(), 3)
 }
 
 test "whatever fails, the starting state stays as it is" {

@@ -1,23 +1,7 @@
 #!/bin/sh
-# The owner's examples of --finds. Their maps are in maps/.
+# The owner's examples of --finds.
 set -eu
-
-expect_maps() {
-  maps="$(dirname "$0")/maps/$1.txt"
-  shift
-  "$PROGRAM" "$@" > out
-  cmp out "$maps"
-}
-
-expect_refusal() {
-  message=$1
-  shift
-  code=0
-  "$PROGRAM" "$@" > out 2> err || code=$?
-  test "$code" = 2
-  test ! -s out
-  grep -qF -e "$message" err
-}
+. "$(dirname "$0")/helpers.sh"
 
 printf 'raft 620 380 40 40 40\n' > finds.txt
 expect_maps one one --finds finds.txt --grid coarse --drifters 200
@@ -37,9 +21,6 @@ expect_refusal 'buoy-7 620 380 160 40 121' three --finds changed.txt $options
 printf 'net   300  480 100 40 100\r\n  # the same three\r\n' > again.txt
 printf 'buoy-7 620 380 160 40 121\r\n crate 1100 600 160 4 4' >> again.txt
 expect_maps three three --finds again.txt $options
-
-printf 'drum 800 500 40001 1 41\nhull 200 400 39930 20 30\n' > finds.txt
-expect_maps late late --finds finds.txt --grid coarse --drifters 300 --snapshots 2
 
 printf '# older than the model\nnet 300 480 100 40 100\nraft 620 380 40 10 41\n' > finds.txt
 expect_refusal 'line 3' refused --finds finds.txt

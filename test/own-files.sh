@@ -1,9 +1,26 @@
 #!/bin/sh
-# Resumes killed-job/, which has 40 steps, among each kind of thing that a user may keep there.
-# All of it has to be left as it was.
+# What a user keeps in a job's folder has to be left as it was.
 set -eu
+. "$(dirname "$0")/helpers.sh"
 
-cp -R "$(dirname "$0")/killed-job" sea
+# The owner's examples, in a job of 60 steps.
+options='--grid coarse --drifters 200'
+printf 'net 300 480 60 30 60\n' > finds.txt
+expect_maps net net --finds finds.txt $options
+cp finds.txt net/snapshot-20270109
+expect_maps net net --finds net/snapshot-20270109 $options
+expect_maps net net --finds net/snapshot-20270109 --snapshots 2 $options
+
+mkdir net/snapshot-60
+echo mine > net/snapshot-60/notes.txt
+printf torn > net/snapshot-59
+expect_maps net net --finds finds.txt $options
+expect_logged 'discarding slot 59'
+cmp finds.txt net/snapshot-20270109
+test "$(cat net/snapshot-60/notes.txt)" = mine
+
+# killed-job/, which has 40 steps, is resumed among each kind of thing that a user may keep there.
+cp -R "$here/killed-job" sea
 cd sea
 cp snapshot-1 snapshot-40
 mkdir snapshot-41 snapshot-42
@@ -20,9 +37,9 @@ before=$(ls -lRi --full-time snapshot-4? "$@")
 for name in snapshot-39 .notes.0123456789abcdef.saving~ \
   tmp-728180432-2473807394-54630437-620703497; do echo half > "$name"; done
 
-for snapshots in 1000 1; do
+for limit in 1000 1; do
   "$PROGRAM" . --grid coarse --steps 40 --drifters 50 --east 300 --north 480 \
-    --snapshots "$snapshots" > /dev/null
+    --snapshots "$limit" > /dev/null
   test "$(ls -lRi --full-time snapshot-4? "$@")" = "$before"
 done
 

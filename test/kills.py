@@ -9,36 +9,57 @@ import subprocess
 import time
 from pathlib import Path
 
-SNAPSHOTS = 4
+LIMIT = 4
 MODIFY, MOVED_FROM, MOVED_TO, CREATE, DELETE, OVERFLOW = 0x2, 0x40, 0x80, 0x100, 0x200, 0x4000
 
 
-def command(folder, job, snapshots=SNAPSHOTS):
+def command(folder, job, limit=LIMIT):
     options = f"{folder} {job} --drifters 2000 --verbose"
-    if snapshots:
-        options += f" --snapshots {snapshots}"
+    if limit:
+        options += f" --snapshots {limit}"
     return [os.environ["PROGRAM"], *options.split()]
 
 
-def watch(folder):
-    libc = ctypes.CDLL(None)
-    watcher = libc.inotify_init1(os.O_NONBLOCK)
-    wanted = MODIFY | MOVED_FROM | MOVED_TO | CREATE | DELETE
-    assert watcher >= 0 and libc.inotify_add_watch(watcher, folder.encode(), wanted) >= 0
-    return watcher
+class Watcher:
+    """Makes a folder, and follows the snapshots in it by inotify.
 
+    Any file counts as a snapshot, unless its name has one of the words in `others`.
+    """
 
-def changes(watcher):
-    while True:
-        try:
-            data = os.read(watcher, 65536)
-        except BlockingIOError:
-            return
-        while data:
-            _, kind, _, size = struct.unpack_from("iIII", data)
-            assert kind != OVERFLOW
-            yield kind, data[16 : 16 + size].rstrip(b"\0").decode()
-            data = data[16 + size :]
+    def __init__(self, folder, others=("trace", "origins")):
+        self.others, self.snapshots, self.trace_saves = others, set(), 0
+        os.mkdir(folder)
+        libc = ctypes.CDLL(None)
+        self.queue = libc.inotify_init1(os.O_NONBLOCK)
+        wanted = MODIFY | MOVED_FROM | MOVED_TO | CREATE | DELETE
+        assert self.queue >= 0 and libc.inotify_add_watch(self.queue, folder.encode(), wanted) >= 0
+
+    def events(self):
+        while True:
+            try:
+                data = os.read(self.queue, 65536)
+            except BlockingIOError:
+                return
+            while data:
+                _, kind, _, size = struct.unpack_from("iIII", data)
+                assert kind != OVERFLOW
+                yield kind, data[16 : 16 + size].rstrip(b"\0").decode()
+                data = data[16 + size :]
+
+    def replay(self):
+        """Returns each new change to the snapshots, as its kind and the number that it left."""
+        changes = []
+        for kind, name in self.events():
+            assert not (name == "snapshot-0" and name in self.snapshots), "the start was touched"
+            self.trace_saves += name == "trace" and kind == MOVED_TO
+            if any(word in name for word in self.others):
+                continue
+            if kind in (CREATE, MOVED_TO):
+                self.snapshots.add(name)
+            if kind in (DELETE, MOVED_FROM):
+                self.snapshots.remove(name)
+            changes.append((kind, len(self.snapshots)))
+        return changes
 
 
 def run_with_kills(folder, job, last_step):
@@ -71,8 +92,7 @@ def run_with_kills(folder, job, last_step):
 def check(label, job, steps, pictures):
     unbroken, killed = f"{label}-unbroken", f"{label}-killed"
     expected = subprocess.run(command(unbroken, job), check=True, capture_output=True).stdout
-    os.mkdir(killed)
-    watcher = watch(killed)
+    watcher = Watcher(killed)
     output, log, kills = run_with_kills(killed, job, steps[0])
 
     assert kills >= 5, kills
@@ -85,20 +105,9 @@ def check(label, job, steps, pictures):
     assert consumed == sorted(set(consumed), reverse=True), consumed
     assert set(consumed) <= set(steps), consumed
 
-    snapshots, most, trace_saves = set(), 0, 0
-    for kind, name in changes(watcher):
-        assert not (name == "snapshot-0" and name in snapshots), "the starting state was touched"
-        trace_saves += name == "trace" and kind == MOVED_TO
-        if "trace" in name or "origins" in name:
-            continue
-        if kind in (CREATE, MOVED_TO):
-            snapshots.add(name)
-        if kind in (DELETE, MOVED_FROM):
-            snapshots.remove(name)
-        most = max(most, len(snapshots))
-
-    assert most == SNAPSHOTS, most
-    assert trace_saves == len(steps), trace_saves
+    most = max(count for _, count in watcher.replay())
+    assert most == LIMIT, most
+    assert watcher.trace_saves == len(steps), watcher.trace_saves
     print(f"{label}: the same maps after {kills} kills")
 
 
@@ -112,12 +121,11 @@ def check_changing(label, job, steps, pictures):
     """Gives each run another number or none, and compares with the unbroken run that check made."""
     unbroken, folder = f"{label}-unbroken", f"{label}-changed"
     expected = subprocess.run(command(unbroken, job), check=True, capture_output=True).stdout
-    os.mkdir(folder)
-    watcher = watch(folder)
-    choices, number, snapshots, trace_saves = random.Random(2), None, set(), 0
+    watcher = Watcher(folder, others=("trace", "origins", "limit"))
+    choices, limit = random.Random(2), None
 
     for turn in range(41):
-        given = SNAPSHOTS if turn == 0 else choices.choice([None, None, 1, 2, 3, 7, 30])
+        given = LIMIT if turn == 0 else choices.choice([None, None, 1, 2, 3, 7, 30])
         if turn == 40:
             given = 9
         run = subprocess.Popen(
@@ -134,40 +142,33 @@ def check_changing(label, job, steps, pictures):
             run.kill()
         output, rest = run.communicate()
 
-        allowed = {given or number} if b"steps to trace" in log + rest else {given, number}
-        number = remembered(folder)
-        assert number in allowed, (number, allowed)
+        allowed = {given or limit} if b"steps to trace" in log + rest else {given, limit}
+        limit = remembered(folder)
+        assert limit in allowed, (limit, allowed)
 
-        for kind, name in changes(watcher):
-            trace_saves += name == "trace" and kind == MOVED_TO
-            if "snapshot" not in name:
-                continue
-            if kind in (CREATE, MOVED_TO):
-                snapshots.add(name)
-                assert kind == MOVED_TO or len(snapshots) <= number, (snapshots, number)
-            if kind in (DELETE, MOVED_FROM):
-                snapshots.remove(name)
-        assert len(snapshots) <= number, (snapshots, number)
+        # A run may begin with more than its limit, but can't make another until it's below that.
+        changes = watcher.replay()
+        assert all(count <= limit for kind, count in changes if kind == CREATE), (changes, limit)
+        assert len(watcher.snapshots) <= limit, (watcher.snapshots, limit)
 
     assert run.returncode == 0 and output == expected
-    assert trace_saves == len(steps), trace_saves
+    assert watcher.trace_saves == len(steps), watcher.trace_saves
     assert sorted(os.listdir(folder)) == ["limit", *pictures, "snapshot-0", "trace"]
     for name in pictures:
         assert Path(folder, name).read_bytes() == Path(unbroken, name).read_bytes(), name
 
 
-def check_late(snapshots):
+def check_late(limit):
     """Kills a job of late finds soon after every fourth snapshot on its way to step 14,560."""
     Path("late.txt").write_text("net 300 480 14600 1 40\n")
-    job, folder = "--finds late.txt --grid coarse", f"late-{snapshots}"
-    unbroken = subprocess.run(command(f"{folder}-unbroken", job, snapshots), capture_output=True)
+    job, folder = "--finds late.txt --grid coarse", f"late-{limit}"
+    unbroken = subprocess.run(command(f"{folder}-unbroken", job, limit), capture_output=True)
     cost = int(unbroken.stderr.split()[-1])
-    assert cost == {3: 14760, 50: 14599}[snapshots], cost
-    os.mkdir(folder)
-    watcher, delays, reached = watch(folder), random.Random(3), 0
+    assert cost == {3: 14760, 50: 14599}[limit], cost
+    watcher, delays, reached = Watcher(folder), random.Random(3), 0
 
     while reached < 14560:
-        args = command(folder, job, snapshots)
+        args = command(folder, job, limit)
         run = subprocess.Popen(args, stdout=subprocess.DEVNULL, stderr=subprocess.PIPE, bufsize=0)
         log = b""
         while log.count(b"kept") < 4 and (line := run.stderr.readline()):
@@ -184,13 +185,8 @@ def check_late(snapshots):
     assert int(last.stderr.split()[-1]) == int(re.search(rb"needed: (\d+)", last.stderr)[1])
     assert sorted(os.listdir(folder)) == ["origins-net.svg", "snapshot-0", "trace"]
 
-    on_disk = set()
-    for kind, name in changes(watcher):
-        if "snapshot" in name and kind in (CREATE, MOVED_TO):
-            on_disk.add(name)
-        if "snapshot" in name and kind in (DELETE, MOVED_FROM):
-            on_disk.remove(name)
-        assert len(on_disk) <= snapshots, on_disk
+    most = max(count for _, count in watcher.replay())
+    assert most <= limit, most
 
 
 check_late(3)

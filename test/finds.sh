@@ -28,4 +28,7 @@ expect_refusal 'line 3' refused --finds finds.txt
 printf 'net 300 480 100 40 100\nnet 620 380 40 10 40\nraft 560 690 40 10 40\n' > finds.txt
 expect_refusal 'line 2' refused --finds finds.txt
 
+printf 'net 300 480 10 1 4\nraft 620 380 10 1 4\n' > finds.txt
+expect_refusal 'over ten million in all' refused --finds finds.txt --drifters 5000001
+
 test ! -e refused

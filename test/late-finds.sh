@@ -10,3 +10,8 @@ expect_maps late late --finds finds.txt --grid coarse --drifters 300 --snapshots
 printf 'net 300 480 14600 1 40\n' > finds.txt
 expect_maps far far --finds finds.txt --grid coarse --drifters 200 --snapshots 3
 expect_logged 'this run: 14760'
+
+# Only step 1001 is needed, so the second waypoint is the last snapshot.
+printf 'drum 800 500 1002 1 1\n' > finds.txt
+expect_maps drum drum --finds finds.txt --grid coarse --drifters 200 --snapshots 3 -v
+expect_logged 'kept step 1000 in slot 1'

@@ -3,7 +3,13 @@
 set -eu
 . "$(dirname "$0")/helpers.sh"
 
-# The owner's examples, in a job of 60 steps.
+# The owner's examples: a new job isn't begun among a user's files, but one of 60 steps is resumed.
+mkdir home
+echo mine > home/notes.txt
+expect_refusal "the folder isn't empty" home --steps 4
+test "$(ls -A home)" = notes.txt
+test "$(cat home/notes.txt)" = mine
+
 options='--grid coarse --drifters 200'
 printf 'net 300 480 60 30 60\n' > finds.txt
 expect_maps net net --finds finds.txt $options

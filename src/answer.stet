@@ -1,5 +1,5 @@
 // What a job's answer is, for the claims. It's defined by one unbroken run with every state at
-// hand, so it doesn't depend on the plan, the number of snapshots, the disk or any kill.
+// hand, so it doesn't depend on the plan, the limit on snapshots, the disk or any kill.
 import ./batch { Track }
 import ./binomial { Step, StepCount }
 import ./chart { Point }

@@ -1,5 +1,6 @@
 // What the files of a snapshot, the trace and the limit hold. Each names its job, so that another
-// job's is never used. Beside the job is the number of snapshots that its writer was allowed.
+// job's is never used. Beside the job is its writer's limit, in a field that's called `snapshots`
+// on disk.
 //
 // A job without finds has the layout that it had before there were any, so older folders resume.
 import bytes { Bytes }
@@ -42,41 +43,41 @@ SavedBatch is Bytes { is_saved = true }
 SavedLimit is Bytes { is_saved = true }
 
 // What's saved reads back bit for bit, so a resumed run has just what the killed one had.
-pub proof fn states_read_back(job: Job, snapshots: SlotCount, state: Ocean) {
-  claim identical(state_in(state_file(job, snapshots, state), job), some(state))
+pub proof fn states_read_back(job: Job, limit: SlotCount, state: Ocean) {
+  claim identical(state_in(state_file(job, limit, state), job), some(state))
 
   job_equals_itself(job)
 }
 
-pub proof fn lone_traces_read_back(job: Job, snapshots: SlotCount, trace: Trace) {
+pub proof fn lone_traces_read_back(job: Job, limit: SlotCount, trace: Trace) {
   require job.debris is :lone(_)
-  claim if trace_file(job, snapshots, :lone(trace)) returns file {
+  claim if trace_file(job, limit, :lone(trace)) returns file {
     trace_in(file, job) is some(:lone(back)) and identical(back, trace)
   }
 
   job_equals_itself(job)
 }
 
-pub proof fn batches_read_back(job: Job, snapshots: SlotCount, batch: Batch) {
+pub proof fn batches_read_back(job: Job, limit: SlotCount, batch: Batch) {
   require job.debris is :finds(_)
-  claim if trace_file(job, snapshots, :finds(batch)) returns file {
+  claim if trace_file(job, limit, :finds(batch)) returns file {
     trace_in(file, job) is some(:finds(back)) and identical(back, batch)
   }
 
   job_equals_itself(job)
 }
 
-// The number of snapshots reads back too, whether it's the first or a later one. That a file
+// The limit reads back too, whether it's the first or a later one. That a file
 // of finds is never taken for a lone job's is only tested.
-pub proof fn first_limits_read_back(job: Job, snapshots: SlotCount, state: Ocean) {
-  claim if state_file(job, snapshots, state) returns file
+pub proof fn first_limits_read_back(job: Job, limit: SlotCount, state: Ocean) {
+  claim if state_file(job, limit, state) returns file
       and (job.debris is :lone(_) or sealed.decode<SavedOcean>(file) is none) {
-    job_in(file) is some((_, back)) and back == snapshots
+    job_in(file) is some((_, back)) and back == limit
   }
 }
 
-pub proof fn limits_read_back(job: Job, snapshots: SlotCount) {
-  claim limit_in(limit_file(job, snapshots), job) == snapshots
+pub proof fn limits_read_back(job: Job, limit: SlotCount) {
+  claim limit_in(limit_file(job, limit), job) == limit
 
   job_equals_itself(job)
 }
@@ -84,9 +85,9 @@ pub proof fn limits_read_back(job: Job, snapshots: SlotCount) {
 // Its places are at sea, so none of their numbers is a NaN.
 proof fn job_equals_itself(job: Job) { claim job == job }
 
-fn lone_job(job: Job, snapshots: SlotCount) -> LoneJob? {
+fn lone_job(job: Job, limit: SlotCount) -> LoneJob? {
   :lone(Lone { found, steps }) = job.debris else return none
-  LoneJob { found, steps, snapshots, grid: job.grid, drifters: job.drifters, seed: job.seed }
+  LoneJob { found, steps, snapshots: limit, grid: job.grid, drifters: job.drifters, seed: job.seed }
 }
 
 fn LoneJob.job(self) -> Job {
@@ -94,21 +95,27 @@ fn LoneJob.job(self) -> Job {
   Job { debris, grid: @grid, drifters: @drifters, seed: @seed }
 }
 
-fn saved_job(job: Job, snapshots: SlotCount) -> SavedJob {
-  SavedJob { debris: job.debris, snapshots, grid: job.grid, drifters: job.drifters, seed: job.seed }
+fn saved_job(job: Job, limit: SlotCount) -> SavedJob {
+  SavedJob {
+    debris: job.debris,
+    snapshots: limit,
+    grid: job.grid,
+    drifters: job.drifters,
+    seed: job.seed,
+  }
 }
 
 fn SavedJob.job(self) -> Job {
   Job { debris: @debris, grid: @grid, drifters: @drifters, seed: @seed }
 }
 
-pub fn state_file(job: Job, snapshots: SlotCount, state: Ocean) -> List<u8> {
-  lone = lone_job(job, snapshots)
-    else return sealed.encode(SavedFindsOcean { job: saved_job(job, snapshots), state })
+pub fn state_file(job: Job, limit: SlotCount, state: Ocean) -> List<u8> {
+  lone = lone_job(job, limit)
+    else return sealed.encode(SavedFindsOcean { job: saved_job(job, limit), state })
   sealed.encode(SavedOcean { job: lone, state })
 }
 
-// Returns the job that a snapshot belongs to, and the number of snapshots that was allowed then.
+// Returns the job that a snapshot belongs to, and the limit that it was written under.
 // Returns none if the file is damaged.
 pub fn job_in(file: [u8]) -> (Job, SlotCount)? {
   if sealed.decode<SavedOcean>(file) is some(saved) {
@@ -139,13 +146,13 @@ pub fn state_in(file: [u8], job: Job) -> Ocean? {
   }
 }
 
-pub fn trace_file(job: Job, snapshots: SlotCount, traced: Progress) -> List<u8> {
+pub fn trace_file(job: Job, limit: SlotCount, traced: Progress) -> List<u8> {
   match traced {
     :lone(trace) => {
-      lone = lone_job(job, snapshots) else panic("the trace is this job's")
+      lone = lone_job(job, limit) else panic("the trace is this job's")
       sealed.encode(SavedTrace { job: lone, trace })
     }
-    :finds(batch) => sealed.encode(SavedBatch { job: saved_job(job, snapshots), batch })
+    :finds(batch) => sealed.encode(SavedBatch { job: saved_job(job, limit), batch })
   }
 }
 
@@ -170,16 +177,16 @@ pub fn trace_in(file: [u8], job: Job) -> Progress? {
   }
 }
 
-pub fn limit_file(job: Job, snapshots: SlotCount) -> List<u8> {
-  sealed.encode(SavedLimit { job: saved_job(job, snapshots) })
+pub fn limit_file(job: Job, limit: SlotCount) -> List<u8> {
+  sealed.encode(SavedLimit { job: saved_job(job, limit) })
 }
 
 // Returns none if the file is damaged or another job's.
 pub fn limit_in(file: [u8], job: Job) -> SlotCount? {
-  claim if result is some(snapshots) {
+  claim if result is some(limit) {
     sealed.decode<SavedLimit>(file) is some(saved)
       and saved.job.job() == job
-      and saved.job.snapshots == snapshots
+      and saved.job.snapshots == limit
   }
 
   saved = try sealed.decode<SavedLimit>(file)

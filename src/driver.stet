@@ -37,7 +37,7 @@ spec fn is_later_slot(folder: Workspace, name: Str) -> Bool {
 }
 
 spec fn is_slot_to_fill(folder: Workspace, name: Str) -> Bool {
-  is_later_slot(folder, name) and workspace.is_allowed_slot(name, folder.snapshots)
+  is_later_slot(folder, name) and workspace.is_allowed_slot(name, folder.limit)
 }
 
 // Begins the job in this folder, or resumes it, and returns the finished trace.
@@ -81,19 +81,19 @@ pub fn run(folder: Workspace, model: Model, is_verbose: Bool) -> Progress {
       }
   }
 
-  // The number of snapshots is only remembered once the folder keeps to it. That comes before any
+  // The limit is only remembered once the folder keeps to it. That comes before any
   // snapshot is taken, and before any forecast.
   claim before Workspace.save_limit(_) { plan_from_survivors returned _ }
   claim before Workspace.store(_, _, _) { Workspace.save_limit returned _ }
   claim before log_forecast(schedule) {
-    Workspace.save_limit returned _ and schedule.slots == folder.snapshots
+    Workspace.save_limit returned _ and schedule.limit == folder.limit
   }
 
   // With three snapshots or more, the model is never over 500 steps past a saved state while it's
   // on its way to the first step.
   claim never uses Model.state_after except [Ocean.advance_to]
   claim before Ocean.advance_to(state, _, target) {
-    if folder.snapshots >= 3 and state.step < folder.job.first_step() {
+    if folder.limit >= 3 and state.step < folder.job.first_step() {
       (is_just_saved(state.step) or is_just_loaded(state.step))
         and min(target, folder.job.first_step()) - state.step <= 500
     }
@@ -113,8 +113,8 @@ pub fn run(folder: Workspace, model: Model, is_verbose: Bool) -> Progress {
   claim before io.Folder.save(_, name, file, _, _) {
     name == workspace.trace_name
       or (name == workspace.limit_name
-        and folder.remembered != folder.snapshots
-        and file == contents.limit_file(folder.job, folder.snapshots))
+        and folder.remembered != folder.limit
+        and file == contents.limit_file(folder.job, folder.limit))
   }
 
   // No drifter is moved by a sea that has blown up.
@@ -127,12 +127,11 @@ pub fn run(folder: Workspace, model: Model, is_verbose: Bool) -> Progress {
   var traced = folder.load_trace() else Progress(job)
   var schedule = plan_from_survivors(folder, traced.remaining()), forward_steps = 0
 
-  // The folder now keeps to both the old number of snapshots and the new, so a kill may leave
-  // either.
+  // The folder now keeps to both the old limit and the new, so a kill may leave either.
   folder.save_limit()
   log_forecast(schedule)
   while schedule.remaining > schedule.first {
-    invariant schedule.slots == folder.snapshots and schedule.remaining == traced.remaining()
+    invariant schedule.limit == folder.limit and schedule.remaining == traced.remaining()
     invariant schedule.first == job.first_step() and schedule.remaining <= job.end_step()
     invariant forward_steps == Model.state_after.calls.size
     invariant if has_read_right(job) { is_right_trace(job, traced) }
@@ -175,11 +174,11 @@ fn advance(
   is_verbose: Bool,
 ) {
   proved require identical(model, Model(folder.job.grid))
-  proved require schedule.slots == folder.snapshots and schedule.remaining <= folder.job.end_step()
+  proved require schedule.limit == folder.limit and schedule.remaining <= folder.job.end_step()
   proved require state.step == schedule.latest().step
 
-  claim (schedule.slots, schedule.first, schedule.remaining)
-    == (old schedule.slots, old schedule.first, old schedule.remaining)
+  claim (schedule.limit, schedule.first, schedule.remaining)
+    == (old schedule.limit, old schedule.first, old schedule.remaining)
 
   claim before Workspace.store(_, _, stored) {
     if is_right_state(folder.job, old state) { is_right_state(folder.job, stored) }
@@ -187,7 +186,7 @@ fn advance(
 
   claim before Ocean.advance_to(from, _, target) {
     (from.step == old state.step or is_just_saved(from.step))
-      and if folder.snapshots >= 3 { min(target, old schedule.first) - from.step <= 500 }
+      and if folder.limit >= 3 { min(target, old schedule.first) - from.step <= 500 }
   }
 
   claim if succeeds {
@@ -241,7 +240,7 @@ fn load_expected(folder: Workspace, expected: plan.Snapshot) -> Ocean? {
 }
 
 spec fn is_dealt_with(folder: Workspace, slot: Int) -> Bool {
-  slot < folder.snapshots
+  slot < folder.limit
     or Workspace.discard(_, slot) returned _
     or Workspace.move_down(_, slot) returned _
 }
@@ -251,7 +250,7 @@ spec fn is_dealt_with(folder: Workspace, slot: Int) -> Bool {
 fn plan_from_survivors(folder: Workspace, remaining: Step) -> Plan {
   proved require remaining <= folder.job.end_step()
   claim if succeeds {
-    result.slots == folder.snapshots
+    result.limit == folder.limit
       and result.first == folder.job.first_step()
       and result.remaining == remaining
   }
@@ -266,13 +265,13 @@ fn plan_from_survivors(folder: Workspace, remaining: Step) -> Plan {
   // No survivor makes the plan cost more than one from the starting state alone.
   claim if succeeds {
     result.forward_steps()
-      <= binomial.forward_steps_down_to(folder.job.first_step(), remaining, folder.snapshots)
+      <= binomial.forward_steps_down_to(folder.job.first_step(), remaining, folder.limit)
   }
 
-  var schedule = Plan(folder.snapshots, remaining, folder.job.first_step())
-  slots = folder.later_slots()
-  for index, found in slots {
-    invariant every slot in slots[..index] { is_dealt_with(folder, slot) }
+  var schedule = Plan(folder.limit, remaining, folder.job.first_step())
+  survivors = folder.later_slots()
+  for index, found in survivors {
+    invariant every slot in survivors[..index] { is_dealt_with(folder, slot) }
 
     if folder.load(found) is some(state) and schedule.adopt(state.step) is some(slot) {
       if slot != found { folder.move_down(found, slot) }

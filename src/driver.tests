@@ -29,21 +29,21 @@ fn late_job(find: Str) -> Job {
 // It takes a waypoint at step 500, and then a snapshot of step 501 in its place.
 fn waypoint_job() -> Job { late_job("net 300 480 503 1 2") }
 
-fn open_job(path: Path, job: Job, snapshots: SlotCount?) -> Workspace {
-  Workspace.open(path, job, snapshots, () => Model(job.grid).start(job.seed))
+fn open_job(path: Path, job: Job, limit: SlotCount?) -> Workspace {
+  Workspace.open(path, job, limit, () => Model(job.grid).start(job.seed))
 }
 
-fn run_job(path: Path, job: Job, snapshots: SlotCount?) -> Progress {
-  run(open_job(path, job, snapshots), Model(job.grid), true)
+fn run_job(path: Path, job: Job, limit: SlotCount?) -> Progress {
+  run(open_job(path, job, limit), Model(job.grid), true)
 }
 
 // Each kind gets a simulation of its own, since one for them all only tries a sample of its faults.
 // These are all the kinds that apply here. main.tests mixes them.
-fn run_with_faults(job: Job, snapshots: SlotCount) {
+fn run_with_faults(job: Job, limit: SlotCount) {
   kind: sim.FaultKind =
     each(:crash, :error, :cut_short, :lost_request, :lost_reply, :late_request, :slow, :outage)
   simulate(only: [kind], () => sim.with_crashes(() => {
-    _ = run_job("sea", job, snapshots) catch e {
+    _ = run_job("sea", job, limit) catch e {
       // A disk that says it's busy while the folder is being locked looks like another run.
       expect e is io.Error(_) | Problem(:in_use)
       return
@@ -56,21 +56,21 @@ fn snapshots_on_disk() -> Int {
   Fs.files.count((path, _) => path.starts_with("sea/") and not path.contains("trace"))
 }
 
-fn expect_limit_kept_under_faults(job: Job, snapshots: SlotCount) {
+fn expect_limit_kept_under_faults(job: Job, limit: SlotCount) {
   always(
-    () => snapshots_on_disk() <= snapshots,
+    () => snapshots_on_disk() <= limit,
     () => {
-      run_with_faults(job, snapshots)
+      run_with_faults(job, limit)
 
-      expect run_job("sea", job, snapshots) == run_job("unbroken", job, snapshots)
+      expect run_job("sea", job, limit) == run_job("unbroken", job, limit)
     },
   )
 }
 
 test "whatever fails, there are never too many snapshots" {
   set_time_limit(120s)
-  (job, snapshots) = each((small_job(6), 1), (small_job(6), 3), (finds_job(), 3))
-  expect_limit_kept_under_faults(job, snapshots)
+  (job, limit) = each((small_job(6), 1), (small_job(6), 3), (finds_job(), 3))
+  expect_limit_kept_under_faults(job, limit)
 }
 
 test "whatever fails, there are never too many snapshots with waypoints either" {
@@ -80,15 +80,15 @@ test "whatever fails, there are never too many snapshots with waypoints either" 
 
 test "whatever fails, the starting state stays as it is" {
   set_time_limit(120s)
-  (job, snapshots) = each((small_job(5), 2), (finds_job(), 2))
-  _ = open_job("sea", job, snapshots)
+  (job, limit) = each((small_job(5), 2), (finds_job(), 2))
+  _ = open_job("sea", job, limit)
   start = io.read("sea/snapshot-0")
   always(
     () => Fs.files.get("sea/snapshot-0") == start,
     () => {
-      run_with_faults(job, snapshots)
+      run_with_faults(job, limit)
 
-      expect run_job("sea", job, snapshots).remaining() == job.first_step()
+      expect run_job("sea", job, limit).remaining() == job.first_step()
     },
   )
 }
@@ -102,18 +102,17 @@ const most_changes = 60
 // `simulate` only cuts the power in a scene, where the disk can't be watched.
 test "a power cut at any change loses no consumed step, and keeps the limit and the start" {
   set_time_limit(120s)
-  (job, snapshots) =
-    each((small_job(6), 1), (small_job(6), 3), (finds_job(), 3), (waypoint_job(), 3))
-  expected = run_job("unbroken", job, snapshots)
+  (job, limit) = each((small_job(6), 1), (small_job(6), 3), (finds_job(), 3), (waypoint_job(), 3))
+  expected = run_job("unbroken", job, limit)
   expect Disk.changes_tried <= most_changes
   Log.lines.clear()
 
   Disk.garbles_torn_writes = true
   Disk.power_loss_after = each(0..=most_changes)
   always(
-    () => snapshots_on_disk() <= snapshots,
+    () => snapshots_on_disk() <= limit,
     () => {
-      _ = run_job("sea", job, snapshots) catch io.Error(_) { expected }
+      _ = run_job("sea", job, limit) catch io.Error(_) { expected }
       consumed = consumed_steps().size
       Disk.restart(each(0..4))
       if consumed > 0 {
@@ -121,11 +120,11 @@ test "a power cut at any change loses no consumed step, and keeps the limit and 
       }
 
       // The cut may have come between saving a step and logging it.
-      remaining = open_job("sea", job, snapshots).load_trace()?.remaining() else job.end_step()
+      remaining = open_job("sea", job, limit).load_trace()?.remaining() else job.end_step()
       expect job.end_step() - remaining - consumed is 0 | 1
 
       Log.lines.clear()
-      expect run_job("sea", job, snapshots) == expected
+      expect run_job("sea", job, limit) == expected
       expect consumed_steps()
         == List.filled_by(remaining, step => step)[job.first_step()..].reversed()
     },
@@ -139,8 +138,8 @@ fn logged_cost() -> Int {
 }
 
 // The forward steps that an unbroken run has yet to take, just after it has consumed this step.
-fn cost_left_after(job: Job, snapshots: SlotCount, step: Step) -> Int {
-  var schedule = Plan(snapshots, job.end_step(), job.first_step())
+fn cost_left_after(job: Job, limit: SlotCount, step: Step) -> Int {
+  var schedule = Plan(limit, job.end_step(), job.first_step())
   while schedule.remaining > step {
     while schedule.next_snapshot() is not none {}
     _ = schedule.finish_step()
@@ -151,12 +150,12 @@ fn cost_left_after(job: Job, snapshots: SlotCount, step: Step) -> Int {
 
 // The failed change ends the run, and leaves the earlier ones as a kill would.
 test "a run that's stopped at any change loses none of the work behind its saved trace" {
-  (job, snapshots) = each((small_job(6), 3), (finds_job(), 3))
+  (job, limit) = each((small_job(6), 3), (finds_job(), 3))
   Fs.failing_changes = [each(0..=most_changes)]
-  _ = run_job("sea", job, snapshots) catch io.Error(_) {
-    remaining = open_job("sea", job, snapshots).load_trace()?.remaining() else job.end_step()
-    resumed = run_job("sea", job, snapshots)
-    expect logged_cost() <= cost_left_after(job, snapshots, remaining)
+  _ = run_job("sea", job, limit) catch io.Error(_) {
+    remaining = open_job("sea", job, limit).load_trace()?.remaining() else job.end_step()
+    resumed = run_job("sea", job, limit)
+    expect logged_cost() <= cost_left_after(job, limit, remaining)
     resumed
   }
 }
@@ -173,8 +172,8 @@ fn state_at(job: Job, step: Step) -> Ocean {
 }
 
 test "any survivors lead to the same trace" (survivors: [Survivor; 3]) {
-  (job, snapshots) = each((small_job(8), 4), (finds_job(), 4))
-  folder = open_job("sea", job, snapshots)
+  (job, limit) = each((small_job(8), 4), (finds_job(), 4))
+  folder = open_job("sea", job, limit)
   for index, survivor in survivors {
     match survivor {
       :missing => {}
@@ -184,30 +183,30 @@ test "any survivors lead to the same trace" (survivors: [Survivor; 3]) {
   }
 
   expect always(() => snapshots_on_disk() <= 4, () => run(folder, Model(job.grid), false))
-    == run_job("unbroken", job, snapshots)
+    == run_job("unbroken", job, limit)
   expect io.list_names("sea") == ["snapshot-0", "trace"]
 }
 
 // The trace may have been removed or put back from a copy, so it needn't go with the snapshots.
 test "wherever the trace has got to, survivors never make a run cost more" {
   set_time_limit(120s)
-  (job, snapshots) = each((small_job(9), 3), (finds_job(), 3))
-  folder = open_job("sea", job, snapshots)
-  for slot in 1..snapshots { folder.store(slot, state_at(job, each(0..job.end_step()))) }
+  (job, limit) = each((small_job(9), 3), (finds_job(), 3))
+  folder = open_job("sea", job, limit)
+  for slot in 1..limit { folder.store(slot, state_at(job, each(0..job.end_step()))) }
   remaining = each(job.first_step()..=job.end_step())
   var traced = Progress(job)
   for step in reverse remaining..job.end_step() { traced.consume(state_at(job, step)) }
   if remaining < job.end_step() { folder.save_trace(traced) }
 
   resumed = always(() => snapshots_on_disk() <= 3, () => run(folder, Model(job.grid), false))
-  expect logged_cost() <= binomial.forward_steps_down_to(job.first_step(), remaining, snapshots)
-  expect resumed == run_job("unbroken", job, snapshots)
+  expect logged_cost() <= binomial.forward_steps_down_to(job.first_step(), remaining, limit)
+  expect resumed == run_job("unbroken", job, limit)
   expect io.list_names("sea") == ["snapshot-0", "trace"]
 }
 
 test "a survivor above a gap moves down, and is used" {
-  (job, snapshots) = (small_job(8), 4)
-  folder = open_job("sea", job, snapshots)
+  (job, limit) = (small_job(8), 4)
+  folder = open_job("sea", job, limit)
   state = state_at(job, 6)
   folder.store(3, state)
   expect plan_from_survivors(folder, 8).kept == [0, 6]
@@ -215,38 +214,38 @@ test "a survivor above a gap moves down, and is used" {
 }
 
 test "a spent snapshot that a finished job discards doesn't come back after a power cut" {
-  (job, snapshots) = (small_job(3), 2)
-  _ = run_job("sea", job, snapshots)
+  (job, limit) = (small_job(3), 2)
+  _ = run_job("sea", job, limit)
   io.copy_file("sea/snapshot-0", "sea/snapshot-1")
-  _ = run_job("sea", job, snapshots)
+  _ = run_job("sea", job, limit)
   Disk.restart(0)
   expect io.list_names("sea") == ["snapshot-0", "trace"]
 }
 
 test "a snapshot that can't be read is reported, and kept" {
-  (job, snapshots) = (small_job(8), 4)
-  _ = open_job("sea", job, snapshots)
+  (job, limit) = (small_job(8), 4)
+  _ = open_job("sea", job, limit)
   io.save("sea/snapshot-1", "maybe fine")
   Fs.denied = ["sea/snapshot-1"]
-  expect run_job("sea", job, snapshots) fails io.Error { reason: :denied, .. }
+  expect run_job("sea", job, limit) fails io.Error { reason: :denied, .. }
   expect Fs.files.has("sea/snapshot-1")
 }
 
 test "a disk with no room for a snapshot stops the run, which resumes once there's room" {
-  (job, snapshots) = (small_job(8), 4)
-  expected = run_job("unbroken", job, snapshots)
-  _ = open_job("sea", job, snapshots)
+  (job, limit) = (small_job(8), 4)
+  expected = run_job("unbroken", job, limit)
+  _ = open_job("sea", job, limit)
   Fs.free_bytes = 5000  // That's enough for the trace.
-  expect run_job("sea", job, snapshots) fails io.Error { reason: :full, .. }
+  expect run_job("sea", job, limit) fails io.Error { reason: :full, .. }
   expect not io.exists("sea/trace")
   Fs.free_bytes = 1_000_000
-  expect run_job("sea", job, snapshots) == expected
+  expect run_job("sea", job, limit) == expected
 }
 
 // Leaves the folder as a run would that was killed just before it consumed its first step.
-fn fill_slots(job: Job, snapshots: SlotCount) {
-  folder = open_job("sea", job, snapshots)
-  var schedule = Plan(snapshots, job.end_step(), job.first_step())
+fn fill_slots(job: Job, limit: SlotCount) {
+  folder = open_job("sea", job, limit)
+  var schedule = Plan(limit, job.end_step(), job.first_step())
   while schedule.next_snapshot() is some(snapshot) {
     folder.store(snapshot.slot, state_at(job, snapshot.step))
     io.sync("sea/snapshot-{snapshot.slot}")
@@ -259,10 +258,10 @@ fn has_logged_forecast() -> Bool { Log.lines.any(line => line.starts_with("steps
 
 // The folder has the first number, or else the second, which it must once a forecast has been
 // logged. Whichever it has, it keeps to.
-fn keeps_its_number(job: Job, first: SlotCount, second: SlotCount) -> Bool {
-  snapshots = snapshots_on_disk() - Fs.files.count((path, _) => path.contains("limit"))
-  file = Fs.files.get("sea/limit") else return snapshots <= first and not has_logged_forecast()
-  contents.limit_in(file, job) == second and snapshots <= second
+fn keeps_its_limit(job: Job, first: SlotCount, second: SlotCount) -> Bool {
+  on_disk = snapshots_on_disk() - Fs.files.count((path, _) => path.contains("limit"))
+  file = Fs.files.get("sea/limit") else return on_disk <= first and not has_logged_forecast()
+  contents.limit_in(file, job) == second and on_disk <= second
 }
 
 test "whatever fails while the number changes, the folder keeps to the one that it remembers" {
@@ -272,7 +271,7 @@ test "whatever fails while the number changes, the folder keeps to the one that 
   fill_slots(job, first)
   Log.lines.clear()
   always(
-    () => keeps_its_number(job, first, second),
+    () => keeps_its_limit(job, first, second),
     () => {
       run_with_faults(job, second)
 
@@ -294,8 +293,8 @@ test "a power cut at any change leaves a number that the folder keeps to" {
   Disk.power_loss_after = each(0..=most_changes)
   _ = run_job("sea", job, second) catch io.Error(_) { expected }
   Disk.restart(each(0..8))
-  expect keeps_its_number(job, first, second)
-  expect open_job("sea", job, none).snapshots == if io.exists("sea/limit") { second } else { first }
+  expect keeps_its_limit(job, first, second)
+  expect open_job("sea", job, none).limit == if io.exists("sea/limit") { second } else { first }
   expect run_job("sea", job, none) == expected
 }
 
@@ -309,23 +308,23 @@ test "a lower number makes room for itself on a disk that's full" {
 
 // Stops a new run at this change to the disk, and returns what the next run costs. Returns none if
 // the first got as far as consuming a step.
-fn cost_after_stop(job: Job, snapshots: SlotCount, change: Int) -> Int? {
+fn cost_after_stop(job: Job, limit: SlotCount, change: Int) -> Int? {
   io.remove_tree("sea")
-  _ = open_job("sea", job, snapshots)
+  _ = open_job("sea", job, limit)
   Fs.failing_changes = [change]
-  _ = run_job("sea", job, snapshots) catch io.Error(_) { Progress(job) }
+  _ = run_job("sea", job, limit) catch io.Error(_) { Progress(job) }
   Fs.failing_changes = []
   if io.exists("sea/trace") { return none }
-  _ = run_job("sea", job, snapshots)
+  _ = run_job("sea", job, limit)
   logged_cost()
 }
 
 // What one more change saves is what a kill just before that change would repeat.
 test "a kill on the way to a late find repeats at most 500 forward steps" {
   set_time_limit(120s)
-  (job, snapshots) = (late_job("net 300 480 1104 1 3"), each(3, 50))
+  (job, limit) = (late_job("net 300 480 1104 1 3"), each(3, 50))
   var costs: List<Int> = [1103]
-  while cost_after_stop(job, snapshots, costs.size - 1) is some(cost) { costs.push(cost) }
+  while cost_after_stop(job, limit, costs.size - 1) is some(cost) { costs.push(cost) }
   for change in 1..costs.size { expect costs[change - 1] - costs[change] <= 500 }
   expect costs[costs.size - 1] <= 2
 }
@@ -339,17 +338,17 @@ fn logged_forecast() -> Int? {
 test "a run that's stopped on its way resumes with any number, and costs its forecast" {
   set_time_limit(120s)
   job = late_job(each("net 300 480 1002 1 1", "net 300 480 1004 1 3"))
-  snapshots = each(1, 2, 3, 4)
+  limit = each(1, 2, 3, 4)
   expected = run_job("unbroken", job, 50)
   _ = open_job("sea", job, 50)
   Fs.failing_changes = [each(0..16)]
   _ = run_job("sea", job, 50) catch io.Error(_) { expected }
   Fs.failing_changes = []
 
-  folder = open_job("sea", job, snapshots)
+  folder = open_job("sea", job, limit)
   furthest = folder.later_slots().filter_map(slot => folder.load(slot)?.step).max() else 0
   expect run(folder, Model(job.grid), false) == expected
   expect logged_cost() == logged_forecast()
-  if snapshots >= 3 { expect logged_cost() <= job.end_step() - furthest }
+  if limit >= 3 { expect logged_cost() <= job.end_step() - furthest }
   expect io.list_names("sea") == ["limit", "snapshot-0", "trace"]
 }

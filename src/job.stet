@@ -1,5 +1,5 @@
 // The question that a run answers. It decides the maps, and never changes once a run has begun.
-// The number of snapshots is no part of it, since that only decides the cost.
+// The limit on snapshots is no part of it, since that only decides the cost.
 import ./batch
 import ./binomial { Step, StepCount }
 import ./chart { Point }

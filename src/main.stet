@@ -68,7 +68,7 @@ spec fn is_in_own_slot(name: Str) -> Bool {
   }
 }
 
-// The remembered number of snapshots is never removed, and only changes to one that the command
+// The remembered limit is never removed, and only changes to one that the command
 // line gives.
 claim before io.Folder.remove(_, name, _) { name != workspace.limit_name }
 
@@ -208,14 +208,14 @@ fn read_finds(path: Path) -> Finds {
   finds.parse(file) catch e { fail BadFinds { message: e.message() } }
 }
 
-fn options_for(job: Job, snapshots: SlotCount?) -> Text {
+fn options_for(job: Job, limit: SlotCount?) -> Text {
   debris = match job.debris {
     :lone(lone) => "--east {lone.found.x} --north {lone.found.y} --steps {lone.steps}"
     :finds(_) => "--finds FILE"
   }
 
-  limit = if snapshots is some(number) { " --snapshots {number}" } else { "" }
-  "{debris}{limit} --grid {job.grid.name} --drifters {job.drifters} --seed {job.seed}"
+  limit_option = if limit is some(known) { " --snapshots {known}" } else { "" }
+  "{debris}{limit_option} --grid {job.grid.name} --drifters {job.drifters} --seed {job.seed}"
 }
 
 spec fn is_answer(asked: Job, maps: [Origins]) -> Bool {
@@ -224,8 +224,8 @@ spec fn is_answer(asked: Job, maps: [Origins]) -> Bool {
 
 fn run(options: Options, asked: Job) {
   // The folder is opened for the job that was asked for, and a new one gets that job's own start.
-  claim before Workspace.open(_, job, snapshots, _) {
-    identical(job, asked) and snapshots == options.snapshots
+  claim before Workspace.open(_, job, limit, _) {
+    identical(job, asked) and limit == options.snapshots
   }
 
   claim before workspace.save_start(_, job, _, state) {
@@ -270,8 +270,8 @@ fn explain(problem: Problem) -> (u8, Text) {
     :not_folder => (2, "FOLDER has to name a folder, or a place where one can be made")
     :in_use => (3, "another run is using the folder")
     :not_ours => (2, "the folder isn't empty, and has no starting state")
-    :other_job(job, snapshots) =>
-      (2, "the folder has another job; to resume it, use {options_for(job, snapshots)}")
+    :other_job(job, limit) =>
+      (2, "the folder has another job; to resume it, use {options_for(job, limit)}")
     :damaged_start => (1, "the starting state is damaged or from another version; use a new folder")
     :damaged_trace => (1, "the file `trace` is damaged or another job's; remove it to trace again")
     :damaged_limit => (1, "the file `limit` is damaged or another job's; give --snapshots again")

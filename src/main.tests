@@ -21,7 +21,7 @@ fn lone_of(job: Job) -> Lone {
   lone
 }
 
-fn command_for(job: Job, snapshots: SlotCount?) -> Text { "sea {options_for(job, snapshots)}" }
+fn command_for(job: Job, limit: SlotCount?) -> Text { "sea {options_for(job, limit)}" }
 
 // Traces a job with every state in memory, and so with no plan and no disk.
 fn plain_trace(job: Job) -> Trace {
@@ -60,12 +60,12 @@ fn consumed_steps(log: Str) -> List<Int> {
 }
 
 test "any number of snapshots gives the plain answer, at the binomial cost" with scenarios {
-  (job, snapshots) = (small_job(each(1, 2, 11)), each(1, 2, 3, 1000))
+  (job, limit) = (small_job(each(1, 2, 11)), each(1, 2, 3, 1000))
   with_tool(() => {
-    result = run_command("{command_for(job, snapshots)} -v")
+    result = run_command("{command_for(job, limit)} -v")
     expect_right_answer(job, result)
     expect consumed_steps(result.stderr) == List.filled_by(job.end_step(), step => step).reversed()
-    cost = binomial.forward_steps(job.end_step(), snapshots)
+    cost = binomial.forward_steps(job.end_step(), limit)
     expect result.stderr.ends_with("forward steps in this run: {cost}\n")
   })
 }
@@ -78,7 +78,7 @@ test "each option reaches the job, whatever its size" with scenarios {
 }
 
 test "a folder is refused if any one option differs" with scenarios {
-  (job, snapshots) = (small_job(2), 2)
+  (job, limit) = (small_job(2), 2)
   other = each(
     Job { ..job, debris: lone_at(301.0, 480.0, 2) },
     Job { ..job, debris: lone_at(300.0, 481.0, 2) },
@@ -89,18 +89,18 @@ test "a folder is refused if any one option differs" with scenarios {
   )
 
   with_tool(() => {
-    _ = run_command(command_for(job, snapshots))
-    message = "the folder has another job; to resume it, use {options_for(job, snapshots)}"
-    expect run_command(command_for(other, snapshots)) == refusal(2, message)
-    expect_right_answer(job, run_command(command_for(job, snapshots)))
+    _ = run_command(command_for(job, limit))
+    message = "the folder has another job; to resume it, use {options_for(job, limit)}"
+    expect run_command(command_for(other, limit)) == refusal(2, message)
+    expect_right_answer(job, run_command(command_for(job, limit)))
   })
 }
 
 test "a finished job prints its map again, and consumes nothing" with scenarios {
-  (job, snapshots) = (small_job(5), 2)
+  (job, limit) = (small_job(5), 2)
   with_tool(() => {
-    _ = run_command(command_for(job, snapshots))
-    again = run_command("{command_for(job, snapshots)} -v")
+    _ = run_command(command_for(job, limit))
+    again = run_command("{command_for(job, limit)} -v")
     expect_right_answer(job, again)
     expect consumed_steps(again.stderr) == []
   })
@@ -171,13 +171,13 @@ fn expect_each_step_at_most_once(log: Str) {
 
 test "a kill, a power cut or a bad disk at any point changes nothing in the end" with scenarios {
   set_time_limit(120s)
-  (job, snapshots) = (small_job(6), 3)
-  command = "{command_for(job, snapshots)} -v"
+  (job, limit) = (small_job(6), 3)
+  command = "{command_for(job, limit)} -v"
   with_tool(() => {
     // The second run is there so that faults also fall on a run that's recovering.
     log = simulate(() => run_command(command).stderr + run_command(command).stderr)
     others = file_names().count(name => name.contains("trace") or name.contains("origins.svg"))
-    expect file_names().size - others <= snapshots
+    expect file_names().size - others <= limit
     last = run_command(command)
     expect_right_answer(job, last)
     expect_each_step_at_most_once(log + last.stderr)
@@ -185,8 +185,8 @@ test "a kill, a power cut or a bad disk at any point changes nothing in the end"
 }
 
 // Starts a run on a slow disk, and returns once it has consumed this step.
-fn start_and_reach(job: Job, snapshots: SlotCount, step: Int) -> scenarios.HostProcess {
-  start_command_and_reach(command_for(job, snapshots), step)
+fn start_and_reach(job: Job, limit: SlotCount, step: Int) -> scenarios.HostProcess {
+  start_command_and_reach(command_for(job, limit), step)
 }
 
 fn start_command_and_reach(command: Str, step: Int) -> scenarios.HostProcess {
@@ -197,29 +197,29 @@ fn start_command_and_reach(command: Str, step: Int) -> scenarios.HostProcess {
 }
 
 test "a run that's killed after every step still finishes, with no step wasted" with scenarios {
-  (job, snapshots) = (small_job(8), 3)
+  (job, limit) = (small_job(8), 3)
   signal = each(unix.SignalKind.kill, :term, :int)
   with_tool(() => {
     var log = ""
     for step in reverse 1..job.end_step() {
-      process = start_and_reach(job, snapshots, step)
+      process = start_and_reach(job, limit, step)
       process.signal(signal)
       expect process.wait_for_exit(1s) != 0
       log += process.stderr()
     }
 
-    last = run_command("{command_for(job, snapshots)} -v")
+    last = run_command("{command_for(job, limit)} -v")
     expect_right_answer(job, last)
     expect consumed_steps(log + last.stderr) == [7, 6, 5, 4, 3, 2, 1, 0]
   })
 }
 
 test "a resumed run starts from the snapshots that it finds" with scenarios {
-  (job, snapshots) = (small_job(10), 3)
+  (job, limit) = (small_job(10), 3)
   with_tool(() => {
     // The whole job takes 15 forward steps, and reaching step 9 took 9 of them.
-    start_and_reach(job, snapshots, 9).signal(:kill)
-    expect run_command(command_for(job, snapshots)).stderr.lines() == [
+    start_and_reach(job, limit, 9).signal(:kill)
+    expect run_command(command_for(job, limit)).stderr.lines() == [
       "steps to trace: 9; snapshots at [0, 4, 7]; forward steps needed: 6",
       "finished; forward steps in this run: 6",
     ]
@@ -228,22 +228,22 @@ test "a resumed run starts from the snapshots that it finds" with scenarios {
 
 test "a trace that's removed late in a job is made again at no more than a new job's cost"
     with scenarios {
-  (job, snapshots) = (small_job(20), 3)
+  (job, limit) = (small_job(20), 3)
   with_tool(() => {
     // By now every slot is taken, by one of the first few steps.
-    start_and_reach(job, snapshots, 9).signal(:kill)
+    start_and_reach(job, limit, 9).signal(:kill)
     scenarios.remove_file("sea/trace")
-    result = run_command(command_for(job, snapshots))
+    result = run_command(command_for(job, limit))
     expect_right_answer(job, result)
     cost = result.stderr.words().last()?.to_int() else panic("the log ends with the cost")
-    expect cost <= binomial.forward_steps(job.end_step(), snapshots)
+    expect cost <= binomial.forward_steps(job.end_step(), limit)
   })
 }
 
 test "a snapshot that's lost in the middle of a run is recomputed" with scenarios {
-  (job, snapshots) = (small_job(10), 3)
+  (job, limit) = (small_job(10), 3)
   with_tool(() => {
-    process = start_and_reach(job, snapshots, 9)
+    process = start_and_reach(job, limit, 9)
     if each(true, false) {
       write_file("sea/snapshot-1", "oops")
     } else {
@@ -263,9 +263,9 @@ fn copy_file(from: Str, to: Str) {
 
 test "a snapshot that's replaced by another step's in the middle of a run isn't used"
     with scenarios {
-  (job, snapshots) = (small_job(10), 3)
+  (job, limit) = (small_job(10), 3)
   with_tool(() => {
-    process = start_and_reach(job, snapshots, 9)
+    process = start_and_reach(job, limit, 9)
     copy_file(each("sea/snapshot-0", "sea/snapshot-2"), "sea/snapshot-1")
     exit_code = process.wait_for_exit(1m) else panic("it finishes")
     expect process.stderr().contains("the snapshot of step 4 has been lost")
@@ -308,11 +308,11 @@ test "another version's starting state or trace stops the run, and is kept" with
 }
 
 test "another version's snapshot is recomputed" with scenarios {
-  (job, snapshots) = (small_job(10), 3)
+  (job, limit) = (small_job(10), 3)
   with_tool(() => {
-    start_and_reach(job, snapshots, 9).signal(:kill)
+    start_and_reach(job, limit, 9).signal(:kill)
     make_older("sea/snapshot-1")
-    result = run_command(command_for(job, snapshots))
+    result = run_command(command_for(job, limit))
     expect result.stderr.contains("snapshots at [0, 7];")
     expect_right_answer(job, result)
   })
@@ -337,7 +337,7 @@ test "the arithmetic is the same as when this version's files were first saved" 
 const three_finds = "net 300 480 6 1 3\nraft 620 380 11 2 4\ncrate 700 480 10 3 3\n"
 const finds_options = "--finds finds.txt --grid coarse --drifters 20 --seed 7"
 
-fn finds_command(snapshots: SlotCount) -> Text { "sea {finds_options} --snapshots {snapshots}" }
+fn finds_command(limit: SlotCount) -> Text { "sea {finds_options} --snapshots {limit}" }
 
 // Traces a find by itself, afresh for each age, with no plan and no disk.
 fn plain_map(find: finds.Find) -> Origins {
@@ -377,10 +377,10 @@ fn expect_right_maps(file: Str, result: CommandResult, others: List<Text> = []) 
 }
 
 test "finds get their plain maps in one pass, which costs what was forecast" with scenarios {
-  (snapshots, cost) = each((1, 52), (2, 22), (3, 17), (1000, 10))
+  (limit, cost) = each((1, 52), (2, 22), (3, 17), (1000, 10))
   with_tool(() => {
     write_file("finds.txt", three_finds)
-    result = run_command("{finds_command(snapshots)} -v")
+    result = run_command("{finds_command(limit)} -v")
     expect_right_maps(three_finds, result)
     expect consumed_steps(result.stderr) == [10, 9, 8, 7, 6, 5, 4, 3]
     expect result.stderr.starts_with(
@@ -463,12 +463,12 @@ test "a folder of finds refuses any other job, and gives the original one" with 
 }
 
 test "a lone job's folder refuses a find, even the same debris" with scenarios {
-  (job, snapshots) = (small_job(6), 2)
+  (job, limit) = (small_job(6), 2)
   with_tool(() => {
-    _ = run_command(command_for(job, snapshots))
+    _ = run_command(command_for(job, limit))
     write_file("finds.txt", "net 300 480 6 6 6")
     expect run_command(finds_command(2))
-      == refusal(2, "the folder has another job; to resume it, use {options_for(job, snapshots)}")
+      == refusal(2, "the folder has another job; to resume it, use {options_for(job, limit)}")
   })
 }
 
@@ -560,12 +560,12 @@ fn all_files() -> Map<Text, List<u8>> { main_host().edit_disk(disk => copy disk.
 test "a run with another number carries on from the trace, and plans with that number"
     with scenarios {
   job = small_job(10)
-  (snapshots, kept, cost) =
+  (limit, kept, cost) =
     each((1, "[0]", 36), (2, "[0, 4]", 14), (4, "[0, 4, 7]", 6), (Int.max_value(), "[0, 4, 7]", 6))
 
   with_tool(() => {
     start_and_reach(job, 3, 9).signal(:kill)
-    result = run_command("{command_for(job, snapshots)} -v")
+    result = run_command("{command_for(job, limit)} -v")
     expect_right_answer(job, result, others: ["limit"])
     expect consumed_steps(result.stderr) == [8, 7, 6, 5, 4, 3, 2, 1, 0]
     expect result.stderr.lines().has(forecast(9, kept, cost))
@@ -574,11 +574,11 @@ test "a run with another number carries on from the trace, and plans with that n
 }
 
 test "finds carry on with another number too" with scenarios {
-  (snapshots, kept, cost) = each((1, "[0]", 42), (2, "[0]", 18), (9, "[0, 3, 8]", 5))
+  (limit, kept, cost) = each((1, "[0]", 42), (2, "[0]", 18), (9, "[0, 3, 8]", 5))
   with_tool(() => {
     write_file("finds.txt", three_finds)
     start_command_and_reach(finds_command(3), 10).signal(:kill)
-    result = run_command("{finds_command(snapshots)} -v")
+    result = run_command("{finds_command(limit)} -v")
     expect_right_maps(three_finds, result, others: ["limit"])
     expect consumed_steps(result.stderr) == [9, 8, 7, 6, 5, 4, 3]
     expect result.stderr.lines().has(forecast(7, kept, cost))
@@ -589,11 +589,11 @@ test "finds carry on with another number too" with scenarios {
 test "a run without a number uses the last one given, even once the trace is removed"
     with scenarios {
   job = small_job(12)
-  numbers: List<SlotCount?> =
+  limits: List<SlotCount?> =
     each([none], [2], [2, 4], [none, 1, none], [2, 6], [3, 1, 3], [3, 1, 2])
-  expected = numbers.filter_map(number => number).last() else 6
+  expected = limits.filter_map(limit => limit).last() else 6
   with_tool(() => {
-    for number in numbers { expect run_command(command_for(job, number)).exit_code == 0 }
+    for limit in limits { expect run_command(command_for(job, limit)).exit_code == 0 }
     expect remembered() == expected
 
     scenarios.remove_file("sea/trace")
@@ -623,11 +623,11 @@ test "a run that's refused, or finds its trace damaged, doesn't change the numbe
 
 test "a damaged limit is never guessed at, and giving any number mends it" with scenarios {
   job = small_job(3)
-  snapshots = each(2, 3, 4)
+  limit = each(2, 3, 4)
   with_tool(() => {
-    for number in [2, 3] {
-      _ = run_command(command_for(job, number))
-      _ = run_command("other {options_for(small_job(4), number)}")
+    for earlier in [2, 3] {
+      _ = run_command(command_for(job, earlier))
+      _ = run_command("other {options_for(small_job(4), earlier)}")
     }
 
     match each(0..3) {
@@ -644,8 +644,8 @@ test "a damaged limit is never guessed at, and giving any number mends it" with 
       == refusal(2, "the folder has another job; to resume it, use {original}")
     expect all_files() == before
 
-    expect_right_answer(job, run_command(command_for(job, snapshots)), others: ["limit"])
-    expect remembered() == snapshots
+    expect_right_answer(job, run_command(command_for(job, limit)), others: ["limit"])
+    expect remembered() == limit
   })
 }
 
@@ -658,12 +658,11 @@ test "a kill, a power cut or a bad disk never brings back a number once another 
     scenarios.set_disk_fault(:ok)
 
     // The last of these is the restart script's.
-    numbers: List<SlotCount?> = [2, 3, none]
-    logs =
-      simulate(() => numbers.map(number => run_command("{command_for(job, number)} -v").stderr))
-    number = remembered() else panic("the limit is whole")
-    expect number == 3 or (number == 2 and not logs[1].contains("steps to trace"))
-    expect file_names().count(name => name.contains("snapshot")) <= number
+    limits: List<SlotCount?> = [2, 3, none]
+    logs = simulate(() => limits.map(limit => run_command("{command_for(job, limit)} -v").stderr))
+    kept = remembered() else panic("the limit is whole")
+    expect kept == 3 or (kept == 2 and not logs[1].contains("steps to trace"))
+    expect file_names().count(name => name.contains("snapshot")) <= kept
 
     last = run_command("{command_for(job, 4)} -v")
     expect_right_answer(job, last, others: ["limit"])
@@ -729,7 +728,7 @@ table Lookalike | path: Str {
 test "a resumed run does the same with the user's files as without, and leaves them alone" (
   own: [(OwnName, OwnItem); 3],
   has_finds: Bool,
-  snapshots: SlotCount,
+  limit: SlotCount,
 ) with scenarios {
   options = if has_finds { finds_options } else { options_for(small_job(11), none) }
   with_tool(() => {
@@ -758,8 +757,8 @@ test "a resumed run does the same with the user's files as without, and leaves t
     }
 
     before = all_files()
-    expect run_command("sea {options} --snapshots {snapshots} -v")
-      == run_command("bare {options} --snapshots {snapshots} -v")
+    expect run_command("sea {options} --snapshots {limit} -v")
+      == run_command("bare {options} --snapshots {limit} -v")
     for _, path in paths { expect scenarios.read_file_bytes(path) == before.get(path) }
   })
 }

@@ -18,25 +18,25 @@ const slots_for_waypoints = 3
 pub data Snapshot { slot: Int, step: Step }
 
 pub type Plan {
-  pub readonly slots: SlotCount,
+  pub readonly limit: SlotCount,  // The most snapshots that it may have.
   pub readonly first: Step,       // The earliest step to consume, where the plan ends.
   pub readonly remaining: Step,   // The next step to consume is the one before this.
   pub readonly kept: List<Step>,  // The step in each slot that's in use.
 }
-  claim 1 <= @kept.size <= @slots
+  claim 1 <= @kept.size <= @limit
   claim @kept[0] == 0 and @first <= @remaining
   claim every slot in 1..@kept.size { slot <= @kept[slot] }
   claim every slot in 1..@kept.size { @kept[slot - 1] < @kept[slot] < @remaining }
   claim every slot in 1..@kept.size {
     if @kept[slot] < @first {
-      @kept.size == 2 and @slots >= slots_for_waypoints and @first < @remaining
+      @kept.size == 2 and @limit >= slots_for_waypoints and @first < @remaining
     }
   }
 
-pub fn Plan.new(slots: SlotCount, remaining: Step, first: Step = 0) -> Plan {
+pub fn Plan.new(limit: SlotCount, remaining: Step, first: Step = 0) -> Plan {
   require first <= remaining
 
-  Plan { slots, first, remaining, kept: [0] }
+  Plan { limit, first, remaining, kept: [0] }
 }
 
 pub fn Plan.latest(self) -> Snapshot {
@@ -46,12 +46,12 @@ pub fn Plan.latest(self) -> Snapshot {
 }
 
 fn Plan.has_waypoint(self) -> Bool { 0 < @latest().step < @first }
-fn Plan.uses_waypoints(self) -> Bool { @slots >= slots_for_waypoints and @first < @remaining }
+fn Plan.uses_waypoints(self) -> Bool { @limit >= slots_for_waypoints and @first < @remaining }
 
 // Takes a snapshot of this step into the plan, and returns the slot where it belongs, which may be
 // a waypoint's. Returns none if there's no room for it, or no use.
 pub fn Plan.adopt(edit self, step: Step) -> Int? {
-  if @kept.size >= @slots or not @latest().step < step < @remaining { return none }
+  if @kept.size >= @limit or not @latest().step < step < @remaining { return none }
   if step < @first and not @uses_waypoints() { return none }
   if @has_waypoint() { @kept.truncate(1) }
   @kept.push(step)
@@ -61,10 +61,10 @@ pub fn Plan.adopt(edit self, step: Step) -> Int? {
 // Gives up as many of the latest snapshots as makes the rest of the plan cheapest. If the trace has
 // gone back, they may all be far behind it, and their slots are then worth more than they are.
 pub fn Plan.make_room(edit self) {
-  claim @slots == old @slots and @first == old @first and @remaining == old @remaining
+  claim @limit == old @limit and @first == old @first and @remaining == old @remaining
   claim @kept == (old @kept)[..@kept.size]
   claim @forward_steps() <= (old self).forward_steps()
-  claim @forward_steps() <= binomial.forward_steps_down_to(@first, @remaining, @slots)
+  claim @forward_steps() <= binomial.forward_steps_down_to(@first, @remaining, @limit)
 
   cheapest = @forecasts().find_min_by(cost => cost) else panic("the starting state is kept")
   @kept.truncate(cheapest + 1)
@@ -75,9 +75,9 @@ pub fn Plan.make_room(edit self) {
 // it belongs in a waypoint's.
 pub fn Plan.next_snapshot(edit self) -> Snapshot? {
   require @remaining > @first
-  claim @slots == old @slots and @first == old @first and @remaining == old @remaining
+  claim @limit == old @limit and @first == old @first and @remaining == old @remaining
   claim if result is some(snapshot) {
-    old @kept.size < @slots
+    old @kept.size < @limit
       and snapshot.slot == (if (old self).has_waypoint() { 1 } else { old @kept.size })
       and @kept == (old @kept)[..snapshot.slot] + [snapshot.step]
   } else {
@@ -85,7 +85,7 @@ pub fn Plan.next_snapshot(edit self) -> Snapshot? {
   }
 
   // With three slots or more, no stretch has over 500 steps before the first one to consume.
-  claim if @slots >= 3 {
+  claim if @limit >= 3 {
     min(result?.step else @remaining - 1, @first) - (old self).latest().step <= 500
   }
 
@@ -107,13 +107,13 @@ fn Plan.next_stop(self) -> Step {
   if length < 2 { return start.step }
 
   unvisited = max(@first - start.step, 0)
-  start.step + binomial.stride_down_to(unvisited, length, @slots - start.slot)
+  start.step + binomial.stride_down_to(unvisited, length, @limit - start.slot)
 }
 
 // Notes that the step that was due has been consumed. Returns the slot that this frees, if any.
 pub fn Plan.finish_step(edit self) -> Int? {
   require @remaining > @first
-  claim @slots == old @slots and @first == old @first and @remaining == old @remaining - 1
+  claim @limit == old @limit and @first == old @first and @remaining == old @remaining - 1
   claim if result is some(slot) { 0 < slot <= @remaining }
 
   latest = @latest()
@@ -125,7 +125,7 @@ pub fn Plan.finish_step(edit self) -> Int? {
 
 // Returns the number of forward steps that the rest of the plan takes.
 pub fn Plan.forward_steps(self) -> Int {
-  claim result == cost_of(@kept, @slots, @first, @remaining)
+  claim result == cost_of(@kept, @limit, @first, @remaining)
 
   @forecasts()[@latest().slot]
 }
@@ -134,13 +134,13 @@ pub fn Plan.forward_steps(self) -> Int {
 fn Plan.forecasts(self) -> List<Int> {
   claim result.size == @kept.size
   claim every slot, cost in result {
-    cost == cost_of(@kept[..slot + 1], @slots, @first, @remaining)
+    cost == cost_of(@kept[..slot + 1], @limit, @first, @remaining)
   }
 
-  claim result[0] == binomial.forward_steps_down_to(@first, @remaining, @slots)
+  claim result[0] == binomial.forward_steps_down_to(@first, @remaining, @limit)
 
   if @has_waypoint() {
-    from_start = stretch_cost(@first, 0, @remaining, @slots)
+    from_start = stretch_cost(@first, 0, @remaining, @limit)
     return [from_start, from_start - @kept[1]]
   }
 
@@ -149,14 +149,14 @@ fn Plan.forecasts(self) -> List<Int> {
     invariant if slot == 0 {
       earlier == 0
     } else {
-      earlier == cost_of(@kept[..slot - 1], @slots, @first, @kept[slot - 1])
+      earlier == cost_of(@kept[..slot - 1], @limit, @first, @kept[slot - 1])
     }
 
     if slot > 0 {
-      earlier += stretch_cost(@first, @kept[slot - 1], step, @slots - slot + 1)
+      earlier += stretch_cost(@first, @kept[slot - 1], step, @limit - slot + 1)
     }
 
-    costs.push(earlier + stretch_cost(@first, step, @remaining, @slots - slot))
+    costs.push(earlier + stretch_cost(@first, step, @remaining, @limit - slot))
   }
 
   costs
@@ -170,12 +170,12 @@ fn stretch_cost(first: Step, start: Step, end: Step, slots: SlotCount) -> Int {
 
 // The cost of the steps before `end`. Each snapshot begins a stretch, which has its slot and the
 // later ones. A waypoint just saves the steps before it, once.
-spec fn cost_of(kept: [Step], slots: SlotCount, first: Step, end: Step) -> Int {
+spec fn cost_of(kept: [Step], limit: SlotCount, first: Step, end: Step) -> Int {
   latest = kept.last() else return 0
   slot = kept.size - 1
-  if latest > end or slot >= slots { return 0 }
-  if 0 < latest < first { return cost_of(kept[..slot], slots, first, end) - latest }
-  cost_of(kept[..slot], slots, first, latest) + (try_cost(first, latest, end, slots - slot) else 0)
+  if latest > end or slot >= limit { return 0 }
+  if 0 < latest < first { return cost_of(kept[..slot], limit, first, end) - latest }
+  cost_of(kept[..slot], limit, first, latest) + (try_cost(first, latest, end, limit - slot) else 0)
 }
 
 // A recursive spec can only call code that may panic through a function with an optional result.

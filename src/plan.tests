@@ -2,7 +2,7 @@
 fn follow_one_step(edit plan: Plan) -> Int {
   from = plan.latest().step
   while plan.next_snapshot() is some(snapshot) {
-    expect 0 < snapshot.slot < plan.slots and from < snapshot.step < plan.remaining
+    expect 0 < snapshot.slot < plan.limit and from < snapshot.step < plan.remaining
   }
 
   cost = plan.remaining - 1 - from
@@ -20,7 +20,7 @@ fn follow_to_end(take plan: Plan) -> Int {
 
 // The plan that a new run makes if it finds snapshots of these steps.
 fn replan(before: Plan, survivors: [Step]) -> Plan {
-  var plan = Plan.new(before.slots, before.remaining, before.first)
+  var plan = Plan.new(before.limit, before.remaining, before.first)
   for step in survivors { expect plan.adopt(step) == plan.kept.size - 1 }
 
   // While the trace hasn't gone back, every survivor is worth its slot.
@@ -39,23 +39,23 @@ test "ten steps with three slots" {
 }
 
 test "an unbroken run costs the binomial minimum" {
-  for slots in 1..=7 {
+  for limit in 1..=7 {
     for steps in 0..=130 {
-      expect follow_to_end(Plan.new(slots, steps)) == binomial.forward_steps(steps, slots)
+      expect follow_to_end(Plan.new(limit, steps)) == binomial.forward_steps(steps, limit)
     }
   }
 }
 
 test "a run that stops early costs its forecast, and no more than either simple schedule" {
-  slots = each(1..=6)
+  limit = each(1..=6)
   for steps in 1..=70 {
     for first in 0..steps {
-      plan = Plan.new(slots, steps, first)
+      plan = Plan.new(limit, steps, first)
       cost = follow_to_end(plan)
       expect cost == plan.forward_steps()
-      expect cost <= binomial.forward_steps(steps, slots)
-      if slots >= 2 {
-        expect cost <= first + binomial.forward_steps(steps - first, slots - 1)
+      expect cost <= binomial.forward_steps(steps, limit)
+      if limit >= 2 {
+        expect cost <= first + binomial.forward_steps(steps - first, limit - 1)
       }
     }
   }
@@ -69,12 +69,12 @@ test "a few steps at the end of a long run begin with a snapshot of the earliest
 }
 
 test "planning again after any step costs nothing, if every snapshot survives" {
-  (slots, first) = (each(1..=5), each(0, 1, 3, 8, 20, 55))
-  var plan = Plan.new(slots, 60, first), spent = 0
+  (limit, first) = (each(1..=5), each(0, 1, 3, 8, 20, 55))
+  var plan = Plan.new(limit, 60, first), spent = 0
   while plan.remaining > first {
     spent += follow_one_step(edit plan)
     expect spent + follow_to_end(replan(plan, plan.kept[1..]))
-      == binomial.forward_steps_down_to(first, 60, slots)
+      == binomial.forward_steps_down_to(first, 60, limit)
   }
 }
 
@@ -147,32 +147,32 @@ test "a waypoint isn't adopted with two slots, or once the plan is finished" {
 }
 
 test "waypoints add nothing to an unbroken run, even one that passes the first step again" {
-  (slots, first) = (each(1..=5), each(500, 501, 1000, 1001, 2345))
+  (limit, first) = (each(1..=5), each(500, 501, 1000, 1001, 2345))
   steps = first + each(1, 2, 40, 3000, 20_000)
-  expect follow_to_end(Plan.new(slots, steps, first))
-    == binomial.forward_steps_down_to(first, steps, slots)
+  expect follow_to_end(Plan.new(limit, steps, first))
+    == binomial.forward_steps_down_to(first, steps, limit)
 }
 
 test "with another number of slots at any step, the forecast is exact and no more than a new plan's" {
   var plan = Plan.new(each(1..=7), 40, first: each(0, 1, 3, 8, 20))
   while plan.remaining > plan.first {
     _ = follow_one_step(edit plan)
-    for slots in 1..=9 {
-      fresh = Plan.new(slots, plan.remaining, plan.first)
+    for limit in 1..=9 {
+      fresh = Plan.new(limit, plan.remaining, plan.first)
       var changed = fresh
       for step in plan.kept[1..] { _ = changed.adopt(step) }
       changed.make_room()
 
       cost = follow_to_end(changed)
       expect cost == changed.forward_steps() and cost <= follow_to_end(fresh)
-      if slots > plan.slots { expect cost <= plan.forward_steps() }
+      if limit > plan.limit { expect cost <= plan.forward_steps() }
     }
   }
 }
 
 // A run that has this many slots, and is killed after this many snapshots and consumed steps.
-data Turn { slots: FewSlots, stops: u8 }
-type FewSlots = Int where 1 <= it <= 8
+data Turn { limit: SmallLimit, stops: u8 }
+type SmallLimit = Int where 1 <= it <= 8
 type LongStretch = Int where 1 <= it <= 4000
 
 test "however it's killed and its slots change, a kill before the first step costs at most 500" (
@@ -183,12 +183,12 @@ test "however it's killed and its slots change, a kill before the first step cos
   var plan = Plan.new(1, first + length, first)
   for turn in turns {
     before = plan
-    plan = Plan.new(turn.slots, before.remaining, first)
+    plan = Plan.new(turn.limit, before.remaining, first)
     for step in before.kept[1..] { _ = plan.adopt(step) }
     plan.make_room()
 
     // Any number from three on carries on from where the model was.
-    if turn.slots >= 3 and before.latest().step < first { expect plan.kept == before.kept }
+    if turn.limit >= 3 and before.latest().step < first { expect plan.kept == before.kept }
 
     forecast = plan.forward_steps()
     var spent = 0
@@ -198,15 +198,15 @@ test "however it's killed and its slots change, a kill before the first step cos
       to = plan.next_snapshot()?.step else {
         spent += plan.remaining - 1 - from
         _ = plan.finish_step()
-        if turn.slots >= 3 { expect first - from <= 500 }
+        if turn.limit >= 3 { expect first - from <= 500 }
         continue
       }
 
       spent += to - from
-      if turn.slots >= 3 { expect min(to, first) - from <= 500 }
+      if turn.limit >= 3 { expect min(to, first) - from <= 500 }
     }
 
     expect spent + follow_to_end(plan) == forecast
-    expect forecast <= binomial.forward_steps_down_to(first, before.remaining, turn.slots)
+    expect forecast <= binomial.forward_steps_down_to(first, before.remaining, turn.limit)
   }
 }

@@ -1,8 +1,9 @@
 // The folder that holds a job's files, and the only code that touches the disk.
 //
-// Each snapshot is written straight into a numbered slot, with no temporary copy. So the limit on
-// snapshots is a limit on slot numbers, and holds wherever a kill falls. A job has no use for more
-// slots than it has steps, so any further slot's name is the user's.
+// The limit is the number of snapshots that --snapshots allows. Each snapshot is written straight
+// into a numbered slot, with no temporary copy. So the limit is one on slot numbers, and holds
+// wherever a kill falls. A job has no use for more slots than it has steps, so any further slot's
+// name is the user's.
 //
 // The starting state's file has the limit that the job began with, and is never written again. So a
 // later limit gets a file of its own.
@@ -21,7 +22,7 @@ pub const start_name = "snapshot-0"
 pub const trace_name = "trace"
 pub const limit_name = "limit"
 
-const default_snapshots = 6
+const default_limit = 6
 
 // A run that has just been killed may take a moment to let go of the folder.
 const lock_wait = 2s
@@ -37,8 +38,8 @@ pub type Problem =
 
 pub type Workspace {
   pub readonly job: Job,
-  pub readonly snapshots: SlotCount,    // The most that this run may have on disk.
-  pub readonly remembered: SlotCount?,  // The folder's number as it was opened, unless damaged.
+  pub readonly limit: SlotCount,        // The most that this run may have on disk.
+  pub readonly remembered: SlotCount?,  // The folder's limit as it was opened, unless damaged.
   folder: io.Folder,
   lock: io.Lock,
 }
@@ -76,7 +77,7 @@ pub fn read_input(path: Path) -> List<u8> {
 }
 
 // Takes the folder for this run alone, and saves the starting state there if the job is new. An
-// older job doesn't remember the given number of snapshots until `save_limit`.
+// older job doesn't remember the given limit until `save_limit`.
 pub fn Workspace.open(
   path: Path,
   job: Job,
@@ -84,14 +85,13 @@ pub fn Workspace.open(
   make_start: fn() -> Ocean,
 ) -> Workspace {
   claim if succeeds {
-    identical(result.job, job) and result.snapshots == (given else result.remembered)
+    identical(result.job, job) and result.limit == (given else result.remembered)
   }
 
-  // A new job remembers the number in its starting state, and an older one's is read from its
-  // files.
-  claim before save_start(_, _, snapshots, _) { snapshots == (given else 6) }
+  // A new job remembers the limit in its starting state, and an older one's is read from its files.
+  claim before save_start(_, _, limit, _) { limit == (given else 6) }
   claim if succeeds {
-    (any save_start(_, _, snapshots, _) returned _ { result.remembered == snapshots })
+    (any save_start(_, _, limit, _) returned _ { result.remembered == limit })
       or any read_limit(_, saved, began_with) returned limit {
         saved == job
           and result.remembered == limit
@@ -127,32 +127,32 @@ pub fn Workspace.open(
   is_new = not folder.exists(start_name)
   remembered: SlotCount? = if is_new {
     if not folder.list_names().all(name => is_clutter(name)) { fail Problem.not_ours }
-    given else default_snapshots
+    given else default_limit
   } else {
     (saved, began_with) = read_job(folder)
-    limit = read_limit(folder, saved, began_with)
-    if saved != job { fail Problem.other_job(saved, limit) }
-    limit
+    latest = read_limit(folder, saved, began_with)
+    if saved != job { fail Problem.other_job(saved, latest) }
+    latest
   }
 
-  snapshots = given else remembered else fail Problem.damaged_limit
+  limit = given else remembered else fail Problem.damaged_limit
 
   // This comes before the save, because a half-written starting state counts as a snapshot too.
   _ = file_changes.remove_temps(path)
-  if is_new { save_start(folder, job, snapshots, make_start()) }
+  if is_new { save_start(folder, job, limit, make_start()) }
 
   // An earlier run may have been killed before it synced what this one is about to build on.
   folder.sync()
   io.sync_parent(path)
-  Workspace { job, snapshots, remembered, folder, lock }
+  Workspace { job, limit, remembered, folder, lock }
 }
 
-fn save_start(folder: io.Folder, job: Job, snapshots: SlotCount, state: Ocean) {
+fn save_start(folder: io.Folder, job: Job, limit: SlotCount, state: Ocean) {
   claim before io.Folder.save_new(_, name, file, _, durable) {
-    name == start_name and durable and file == contents.state_file(job, snapshots, state)
+    name == start_name and durable and file == contents.state_file(job, limit, state)
   }
 
-  folder.save_new(start_name, contents.state_file(job, snapshots, state))
+  folder.save_new(start_name, contents.state_file(job, limit, state))
 }
 
 fn is_clutter(name: Str) -> Bool { name == "lost+found" or file_trees.is_unfinished(name) }
@@ -161,7 +161,7 @@ fn read_job(folder: io.Folder) -> (Job, SlotCount) {
   contents.job_in(folder.read(start_name)) else fail Problem.damaged_start
 }
 
-// Returns the number of snapshots that was given last, or none if its file is damaged.
+// Returns the limit that was given last, or none if its file is damaged.
 fn read_limit(folder: io.Folder, job: Job, began_with: SlotCount) -> SlotCount? {
   claim before io.Folder.read(_, name, _) { name == limit_name }
   claim if succeeds {
@@ -173,21 +173,21 @@ fn read_limit(folder: io.Folder, job: Job, began_with: SlotCount) -> SlotCount? 
   contents.limit_in(file, job)
 }
 
-// Makes this run's number of snapshots the folder's. Any snapshots beyond it have to have been
+// Makes this run's limit the folder's. Any snapshots beyond it have to have been
 // discarded, and a power cut can't bring them back once it's saved.
 pub fn Workspace.save_limit(self) {
   claim before io.Folder.save(_, name, file, _, durable) {
     name == limit_name
       and durable
-      and file == contents.limit_file(@job, @snapshots)
+      and file == contents.limit_file(@job, @limit)
       and io.Folder.sync returned _
   }
 
-  claim if succeeds { @remembered == @snapshots or io.Folder.save returned _ }
+  claim if succeeds { @remembered == @limit or io.Folder.save returned _ }
 
-  if @remembered == @snapshots { return }
+  if @remembered == @limit { return }
   @folder.sync()
-  @folder.save(limit_name, contents.limit_file(@job, @snapshots))
+  @folder.save(limit_name, contents.limit_file(@job, @limit))
 }
 
 // A file that can't be read may be fine, so only a missing one gives none.
@@ -211,16 +211,16 @@ pub fn Workspace.load(self, slot: Int) -> Ocean? {
 // Writes into an empty slot. It doesn't sync, since a snapshot that a power cut spoils is
 // recomputed, and most are discarded before the kernel would have written them out.
 pub fn Workspace.store(self, slot: Int, state: Ocean) {
-  proved require 0 < slot < min(@snapshots, @job.end_step())
+  proved require 0 < slot < min(@limit, @job.end_step())
   claim before io.Folder.create_new(_, name, _, _, _) { name == slot_name(slot) }
-  claim before io.File.add(_, file) { file == contents.state_file(@job, @snapshots, state) }
+  claim before io.File.add(_, file) { file == contents.state_file(@job, @limit, state) }
   claim io.File.add.calls.size <= 1
 
   // A write that fails is reported. On a full disk, the run would otherwise crawl on without it.
   claim if succeeds { io.File.add returned _ and io.File.close returned _ }
 
   file = @folder.create_new(slot_name(slot), replacing: none)
-  file.add(contents.state_file(@job, @snapshots, state))
+  file.add(contents.state_file(@job, @limit, state))
   file.close()
 }
 
@@ -233,7 +233,7 @@ pub fn Workspace.discard(self, slot: Int) {
 
 // A snapshot that has gone missing is noticed when it's next loaded.
 pub fn Workspace.move_down(self, from: Int, to: Int) {
-  proved require 0 < from < @job.end_step() and 0 < to < min(@snapshots, @job.end_step())
+  proved require 0 < from < @job.end_step() and 0 < to < min(@limit, @job.end_step())
   claim before io.Folder.rename(_, old_name, name, _, _) {
     old_name == slot_name(from) and name == slot_name(to)
   }
@@ -286,12 +286,12 @@ pub fn Workspace.load_trace(self) -> Progress? {
 // steps are replaced together, and have reached the disk when it returns.
 pub fn Workspace.save_trace(self, trace: Progress) {
   claim before io.Folder.save(_, name, file, _, durable) {
-    name == trace_name and durable and file == contents.trace_file(@job, @snapshots, trace)
+    name == trace_name and durable and file == contents.trace_file(@job, @limit, trace)
   }
 
   claim if succeeds { io.Folder.save returned _ }
 
-  @folder.save(trace_name, contents.trace_file(@job, @snapshots, trace))
+  @folder.save(trace_name, contents.trace_file(@job, @limit, trace))
 }
 
 pub fn Workspace.save_picture(self, find: Name?, svg: Str) {

@@ -4,7 +4,7 @@ import ./answer { is_right_state, is_right_trace }
 import ./binomial { Step }
 import ./job { Job }
 import ./ocean { Model, Ocean }
-import ./plan { Plan }
+import ./plan { Placement, Plan }
 import ./progress { Progress }
 import ./trace { Trace }
 import ./workspace { Problem, Workspace }
@@ -202,29 +202,31 @@ fn advance(
     invariant Model.state_after.calls.size == state.step - old state.step
     invariant if is_right_state(folder.job, old state) { is_right_state(folder.job, state) }
 
-    free_slot = schedule.kept.size
-    snapshot = schedule.next_snapshot() else break
-    state.advance_to(model, snapshot.step)
-
-    // A waypoint is only discarded once the next snapshot is whole. Moving that straight over it
-    // would make ext4 write each one out, which is slower.
-    folder.store(free_slot, state)
-    if snapshot.slot != free_slot {
-      folder.discard(snapshot.slot)
-      folder.move_down(free_slot, snapshot.slot)
-    }
-
+    placement = schedule.next_snapshot() else break
+    state.advance_to(model, placement.step)
+    folder.store(placement.free_slot, state)
+    move_into_place(folder, placement.free_slot, placement)
     if is_verbose {
-      Log.line("kept step {snapshot.step} in slot {snapshot.slot}")
+      Log.line("kept step {placement.step} in slot {placement.final_slot}")
     }
   }
 
   state.advance_to(model, schedule.remaining - 1)
 }
 
+// Moves a whole snapshot, whether it's new or a survivor, from this slot to its final one.
+fn move_into_place(folder: Workspace, from: Int, placement: Placement) {
+  proved require 0 < from < folder.job.end_step()
+  proved require 0 < placement.final_slot < min(folder.limit, folder.job.end_step())
+
+  // Moving it straight over the waypoint would make ext4 write each one out, which is slower.
+  if placement.replaces_waypoint() { folder.discard(placement.final_slot) }
+  if from != placement.final_slot { folder.move_down(from, placement.final_slot) }
+}
+
 fn log_forecast(schedule: Plan) {
   Log.line(
-    "steps to trace: {schedule.remaining - schedule.first}; snapshots at {schedule.kept}; forward steps needed: {schedule.forward_steps()}"
+    "steps to trace: {schedule.remaining - schedule.first}; snapshots at {schedule.kept()}; forward steps needed: {schedule.forward_steps()}"
   )
 }
 
@@ -273,17 +275,17 @@ fn plan_from_survivors(folder: Workspace, remaining: Step) -> Plan {
   for index, found in survivors {
     invariant every slot in survivors[..index] { is_dealt_with(folder, slot) }
 
-    if folder.load(found) is some(state) and schedule.adopt(state.step) is some(slot) {
-      if slot != found { folder.move_down(found, slot) }
+    if folder.load(found) is some(state) and schedule.adopt(state.step) is some(placement) {
+      move_into_place(folder, found, placement)
     } else {
       Log.line("discarding slot {found}, which is damaged or no longer needed")
       folder.discard(found)
     }
   }
 
-  adopted = schedule.kept.size
+  adopted = schedule.kept().size
   schedule.make_room()
-  for slot in reverse schedule.kept.size..adopted {
+  for slot in reverse schedule.kept().size..adopted {
     Log.line("discarding slot {slot}, which is of more use for a later step")
     folder.discard(slot)
   }

@@ -209,8 +209,18 @@ test "a survivor above a gap moves down, and is used" {
   folder = open_job("sea", job, limit)
   state = state_at(job, 6)
   folder.store(3, state)
-  expect plan_from_survivors(folder, 8).kept == [0, 6]
+  expect plan_from_survivors(folder, 8).kept() == [0, 6]
   expect folder.later_slots() == [1] and folder.load(1) == state
+}
+
+test "a survivor replaces the waypoint below it" {
+  job = late_job("net 300 480 9 1 3")
+  folder = open_job("sea", job, 3)
+  later = state_at(job, each(4, 6))
+  folder.store(1, state_at(job, 2))
+  folder.store(2, later)
+  expect plan_from_survivors(folder, 9).kept() == [0, later.step]
+  expect folder.later_slots() == [1] and folder.load(1) == later
 }
 
 test "a spent snapshot that a finished job discards doesn't come back after a power cut" {
@@ -246,9 +256,9 @@ test "a disk with no room for a snapshot stops the run, which resumes once there
 fn fill_slots(job: Job, limit: SlotCount) {
   folder = open_job("sea", job, limit)
   var schedule = Plan(limit, job.end_step(), job.first_step())
-  while schedule.next_snapshot() is some(snapshot) {
-    folder.store(snapshot.slot, state_at(job, snapshot.step))
-    io.sync("sea/snapshot-{snapshot.slot}")
+  while schedule.next_snapshot() is some(placement) {
+    folder.store(placement.final_slot, state_at(job, placement.step))
+    io.sync("sea/snapshot-{placement.final_slot}")
   }
 
   folder.sync()

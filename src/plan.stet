@@ -1,13 +1,13 @@
 // Decides which snapshots to keep and which stretches to recompute. It knows nothing about the
 // ocean or the disk.
 //
-// The snapshots form a stack. Slot 0 has the starting state, and each later slot has a later step.
-// The schedule depends only on that stack and on how many steps remain, so it's never saved: a run
-// that adopts the same snapshots makes the same choices.
+// The schedule's snapshots form a stack. Slot 0 has the starting state, and each later slot has a
+// later step. The schedule depends only on that stack and on how many steps remain, so it's never
+// saved: a run that adopts the same snapshots makes the same choices.
 //
-// A snapshot from before the first step to consume is a waypoint. The schedule has no use for it,
-// but it limits what a kill loses. It only borrows slot 1, and the next snapshot takes its place.
-// So it never changes which steps an unbroken run calculates.
+// A snapshot from before the first step to consume is a waypoint, which limits what a kill loses.
+// It isn't on the stack, so it never changes which steps an unbroken run calculates. It borrows the
+// slot above the starting state's, until the next snapshot replaces it (see `Placement`).
 import ./binomial { SlotCount, Step }
 
 const steps_between_waypoints = 500
@@ -17,71 +17,92 @@ const slots_for_waypoints = 3
 
 pub data Snapshot { slot: Int, step: Step }
 
+// Where a new snapshot goes. It's written in the first free slot, and usually stays there. But if
+// the plan had a waypoint, that's discarded once the new one is whole, and the new one moves down
+// to its slot. So a kill at any moment leaves at least one of the two. The driver's
+// `move_into_place` does that, and does the same with a later snapshot that survived a kill.
+pub data Placement { step: Step, free_slot: Int, final_slot: Int }
+
+pub fn Placement.replaces_waypoint(self) -> Bool { @final_slot != @free_slot }
+
 pub type Plan {
   pub readonly limit: SlotCount,  // The most snapshots that it may have.
   pub readonly first: Step,       // The earliest step to consume, where the plan ends.
   pub readonly remaining: Step,   // The next step to consume is the one before this.
-  pub readonly kept: List<Step>,  // The step in each slot that's in use.
+  stack: List<Step>,              // The step in each slot that the schedule uses.
+  waypoint: Step?,
 }
-  claim 1 <= @kept.size <= @limit
-  claim @kept[0] == 0 and @first <= @remaining
-  claim every slot in 1..@kept.size { slot <= @kept[slot] }
-  claim every slot in 1..@kept.size { @kept[slot - 1] < @kept[slot] < @remaining }
-  claim every slot in 1..@kept.size {
-    if @kept[slot] < @first {
-      @kept.size == 2 and @limit >= slots_for_waypoints and @first < @remaining
-    }
+  claim 1 <= @stack.size <= @limit
+  claim @stack[0] == 0 and @first <= @remaining
+  claim every slot in 1..@stack.size { slot <= @stack[slot] and @first <= @stack[slot] }
+  claim every slot in 1..@stack.size { @stack[slot - 1] < @stack[slot] < @remaining }
+  claim if @waypoint is some(step) {
+    @stack.size == 1 and @limit >= slots_for_waypoints and 0 < step < @first < @remaining
   }
 
 pub fn Plan.new(limit: SlotCount, remaining: Step, first: Step = 0) -> Plan {
   require first <= remaining
 
-  Plan { limit, first, remaining, kept: [0] }
+  Plan { limit, first, remaining, stack: [0], waypoint: none }
+}
+
+// Returns the step in each slot that's in use.
+pub fn Plan.kept(self) -> List<Step> {
+  if @waypoint is some(step) { [0, step] } else { @stack }
 }
 
 pub fn Plan.latest(self) -> Snapshot {
   claim 0 <= result.slot <= result.step
+  claim result.slot == @kept().size - 1 and result.step == @kept()[result.slot]
 
-  Snapshot { slot: @kept.size - 1, step: @kept[@kept.size - 1] }
+  if @waypoint is some(step) { Snapshot { slot: 1, step } } else { @top() }
 }
 
-fn Plan.has_waypoint(self) -> Bool { 0 < @latest().step < @first }
+fn Plan.top(self) -> Snapshot {
+  Snapshot { slot: @stack.size - 1, step: @stack[@stack.size - 1] }
+}
+
 fn Plan.uses_waypoints(self) -> Bool { @limit >= slots_for_waypoints and @first < @remaining }
 
-// Takes a snapshot of this step into the plan, and returns the slot where it belongs, which may be
-// a waypoint's. Returns none if there's no room for it, or no use.
-pub fn Plan.adopt(edit self, step: Step) -> Int? {
-  if @kept.size >= @limit or not @latest().step < step < @remaining { return none }
-  if step < @first and not @uses_waypoints() { return none }
-  if @has_waypoint() { @kept.truncate(1) }
-  @kept.push(step)
-  @kept.size - 1
+// Takes a snapshot of this step into the plan, in place of any waypoint. Returns none if there's no
+// room for it, or no use.
+pub fn Plan.adopt(edit self, step: Step) -> Placement? {
+  free_slot = @latest().slot + 1
+  is_waypoint = step < @first
+  if free_slot >= @limit or not @latest().step < step < @remaining { return none }
+  if is_waypoint and not @uses_waypoints() { return none }
+
+  final_slot = @stack.size
+  @waypoint = if is_waypoint { step } else { none }
+  if not is_waypoint { @stack.push(step) }
+  Placement { step, free_slot, final_slot }
 }
 
 // Gives up as many of the latest snapshots as makes the rest of the plan cheapest. If the trace has
 // gone back, they may all be far behind it, and their slots are then worth more than they are.
 pub fn Plan.make_room(edit self) {
   claim @limit == old @limit and @first == old @first and @remaining == old @remaining
-  claim @kept == (old @kept)[..@kept.size]
+  claim @kept() == (old self).kept()[..@kept().size]
   claim @forward_steps() <= (old self).forward_steps()
   claim @forward_steps() <= binomial.forward_steps_down_to(@first, @remaining, @limit)
 
   cheapest = @forecasts().find_min_by(cost => cost) else panic("the starting state is kept")
-  @kept.truncate(cheapest + 1)
+  @stack.truncate(cheapest + 1)
 }
 
 // Chooses the next snapshot to take on the way from the latest one to the step that's due. Returns
-// none when the rest of the way needs no more. There's always a free slot to write it in, even if
-// it belongs in a waypoint's.
-pub fn Plan.next_snapshot(edit self) -> Snapshot? {
+// none when the rest of the way needs no more.
+pub fn Plan.next_snapshot(edit self) -> Placement? {
   require @remaining > @first
   claim @limit == old @limit and @first == old @first and @remaining == old @remaining
-  claim if result is some(snapshot) {
-    old @kept.size < @limit
-      and snapshot.slot == (if (old self).has_waypoint() { 1 } else { old @kept.size })
-      and @kept == (old @kept)[..snapshot.slot] + [snapshot.step]
+  claim if result is some(placement) {
+    placement.free_slot == (old self).kept().size
+      and placement.free_slot < @limit
+      and placement.final_slot == (if old @waypoint is none { placement.free_slot } else { 1 })
+      and @kept() == (old self).kept()[..placement.final_slot] + [placement.step]
+      and @latest() == Snapshot { slot: placement.final_slot, step: placement.step }
   } else {
-    @kept == old @kept
+    identical(self, old self)
   }
 
   // With three slots or more, no stretch has over 500 steps before the first one to consume.
@@ -89,20 +110,20 @@ pub fn Plan.next_snapshot(edit self) -> Snapshot? {
     min(result?.step else @remaining - 1, @first) - (old self).latest().step <= 500
   }
 
-  step = @next_stop()
+  step = @next_waypoint() else @next_scheduled_stop()
   if step == @remaining - 1 { return none }
-  slot = @adopt(step) else panic("the plan only stops where it has a slot")
-  Snapshot { slot, step }
+  @adopt(step) else panic("the plan only stops where it has a slot")
 }
 
-// Returns the step of the next snapshot, or else the one that's due.
-fn Plan.next_stop(self) -> Step {
-  latest = @latest()
-  if @uses_waypoints() and @first - latest.step > steps_between_waypoints {
-    return latest.step + steps_between_waypoints
-  }
+// Returns none if the first step to consume is near enough to need no more waypoints.
+fn Plan.next_waypoint(self) -> Step? {
+  step = @latest().step + steps_between_waypoints
+  if @uses_waypoints() and step < @first { step } else { none }
+}
 
-  start = if @has_waypoint() { Snapshot { slot: 0, step: 0 } } else { latest }
+// Returns the step of the schedule's next snapshot, or else the one that's due.
+fn Plan.next_scheduled_stop(self) -> Step {
+  start = @top()
   length = @remaining - start.step
   if length < 2 { return start.step }
 
@@ -117,43 +138,41 @@ pub fn Plan.finish_step(edit self) -> Int? {
   claim if result is some(slot) { 0 < slot <= @remaining }
 
   latest = @latest()
-  is_spent = @has_waypoint() or (latest.slot > 0 and latest.step == @remaining - 1)
-  if is_spent { @kept.truncate(latest.slot) }
   @remaining -= 1
-  if is_spent { latest.slot } else { none }
+  if latest.slot == 0 or @first <= latest.step < @remaining { return none }
+
+  // The latest snapshot isn't of a step that's still to be consumed.
+  @stack.truncate(latest.slot)
+  @waypoint = none
+  latest.slot
 }
 
 // Returns the number of forward steps that the rest of the plan takes.
 pub fn Plan.forward_steps(self) -> Int {
-  claim result == cost_of(@kept, @limit, @first, @remaining)
+  claim result == cost_of(@kept(), @limit, @first, @remaining)
 
-  @forecasts()[@latest().slot]
+  @forecasts()[@top().slot] - (@waypoint else 0)
 }
 
-// For each slot in use, what the rest of the plan would cost if the later ones were given up.
+// For each slot of the stack, what the schedule would cost if the later ones were given up.
 fn Plan.forecasts(self) -> List<Int> {
-  claim result.size == @kept.size
+  claim result.size == @stack.size
   claim every slot, cost in result {
-    cost == cost_of(@kept[..slot + 1], @limit, @first, @remaining)
+    cost == cost_of(@stack[..slot + 1], @limit, @first, @remaining)
   }
 
   claim result[0] == binomial.forward_steps_down_to(@first, @remaining, @limit)
 
-  if @has_waypoint() {
-    from_start = stretch_cost(@first, 0, @remaining, @limit)
-    return [from_start, from_start - @kept[1]]
-  }
-
   var costs = List<Int>(), earlier = 0
-  for slot, step in @kept {
+  for slot, step in @stack {
     invariant if slot == 0 {
       earlier == 0
     } else {
-      earlier == cost_of(@kept[..slot - 1], @limit, @first, @kept[slot - 1])
+      earlier == cost_of(@stack[..slot - 1], @limit, @first, @stack[slot - 1])
     }
 
     if slot > 0 {
-      earlier += stretch_cost(@first, @kept[slot - 1], step, @limit - slot + 1)
+      earlier += stretch_cost(@first, @stack[slot - 1], step, @limit - slot + 1)
     }
 
     costs.push(earlier + stretch_cost(@first, step, @remaining, @limit - slot))

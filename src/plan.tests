@@ -1,8 +1,9 @@
 // Follows a plan through one step, and returns the number of forward steps that it took.
 fn follow_one_step(edit plan: Plan) -> Int {
   from = plan.latest().step
-  while plan.next_snapshot() is some(snapshot) {
-    expect 0 < snapshot.slot < plan.limit and from < snapshot.step < plan.remaining
+  while plan.next_snapshot() is some(placement) {
+    expect 0 < placement.final_slot <= placement.free_slot < plan.limit
+    expect from < placement.step < plan.remaining
   }
 
   cost = plan.remaining - 1 - from
@@ -14,28 +15,33 @@ fn follow_one_step(edit plan: Plan) -> Int {
 fn follow_to_end(take plan: Plan) -> Int {
   var cost = 0
   while plan.remaining > plan.first { cost += follow_one_step(edit plan) }
-  expect plan.kept == [0]
+  expect plan.kept() == [0]
   cost
 }
 
 // The plan that a new run makes if it finds snapshots of these steps.
 fn replan(before: Plan, survivors: [Step]) -> Plan {
   var plan = Plan.new(before.limit, before.remaining, before.first)
-  for step in survivors { expect plan.adopt(step) == plan.kept.size - 1 }
+  for step in survivors { expect plan.adopt(step)?.final_slot == plan.kept().size - 1 }
 
   // While the trace hasn't gone back, every survivor is worth its slot.
   plan.make_room()
-  expect plan.kept[1..] == survivors
+  expect plan.kept()[1..] == survivors
   plan
+}
+
+// A snapshot that stays in the slot where it's written.
+fn stacked(step: Step, slot: Int) -> Placement {
+  Placement { step, free_slot: slot, final_slot: slot }
 }
 
 test "ten steps with three slots" {
   var plan = Plan.new(3, 10)
-  expect plan.next_snapshot() == Snapshot { slot: 1, step: 4 }
-  expect plan.next_snapshot() == Snapshot { slot: 2, step: 7 }
+  expect plan.next_snapshot() == stacked(4, slot: 1)
+  expect plan.next_snapshot() == stacked(7, slot: 2)
   expect plan.next_snapshot() is none
   expect [plan.finish_step(), plan.finish_step(), plan.finish_step()] == [none, none, 2]
-  expect plan.next_snapshot() == Snapshot { slot: 2, step: 5 }
+  expect plan.next_snapshot() == stacked(5, slot: 2)
 }
 
 test "an unbroken run costs the binomial minimum" {
@@ -64,7 +70,7 @@ test "a run that stops early costs its forecast, and no more than either simple 
 test "a few steps at the end of a long run begin with a snapshot of the earliest" {
   var plan = Plan.new(2, 1000, first: 990)
   expect plan.forward_steps() == 990 + 45
-  expect plan.next_snapshot() == Snapshot { slot: 1, step: 990 }
+  expect plan.next_snapshot() == stacked(990, slot: 1)
   expect plan.next_snapshot() is none
 }
 
@@ -73,7 +79,7 @@ test "planning again after any step costs nothing, if every snapshot survives" {
   var plan = Plan.new(limit, 60, first), spent = 0
   while plan.remaining > first {
     spent += follow_one_step(edit plan)
-    expect spent + follow_to_end(replan(plan, plan.kept[1..]))
+    expect spent + follow_to_end(replan(plan, plan.kept()[1..]))
       == binomial.forward_steps_down_to(first, 60, limit)
   }
 }
@@ -82,9 +88,9 @@ test "losing any of the snapshots costs at most one more pass, and the forecast 
   var plan = Plan.new(each(2..=5), 40, first: each(0, 1, 3, 8, 20))
   while plan.remaining > plan.first {
     _ = follow_one_step(edit plan)
-    for choice in 0..(1 << (plan.kept.size - 1)) {
+    for choice in 0..(1 << (plan.kept().size - 1)) {
       var survivors = List<Step>()
-      for index, step in plan.kept[1..] {
+      for index, step in plan.kept()[1..] {
         if ((choice >> index) & 1) == 1 { survivors.push(step) }
       }
 
@@ -101,8 +107,8 @@ test "if the trace starts over, the plan keeps just the snapshots that make it c
   while plan.remaining > plan.first {
     _ = follow_one_step(edit plan)
     var again = Plan { ..plan, remaining: 60 }
-    costs = List.filled_by(plan.kept.size, slot => {
-      follow_to_end(Plan { ..again, kept: copy plan.kept[..slot + 1] })
+    costs = List.filled_by(plan.kept().size, slot => {
+      follow_to_end(Plan { ..again, stack: copy plan.stack[..slot + 1] })
     })
 
     again.make_room()
@@ -117,7 +123,7 @@ test "planning again keeps each snapshot that's just been taken, even if the tra
   plan = Plan { ..plan, remaining: 40 }
   plan.make_room()
   while plan.remaining > plan.first {
-    while plan.next_snapshot() is not none { expect replan(plan, plan.kept[1..]) == plan }
+    while plan.next_snapshot() is not none { expect replan(plan, plan.kept()[1..]) == plan }
     _ = plan.finish_step()
   }
 }
@@ -126,19 +132,22 @@ test "a snapshot that's spent, out of order or one too many isn't adopted" {
   var plan = Plan.new(3, 10)
   expect plan.adopt(0) is none
   expect plan.adopt(10) is none
-  expect plan.adopt(5) == 1
+  expect plan.adopt(5) == stacked(5, slot: 1)
   expect plan.adopt(5) is none
   expect plan.adopt(4) is none
-  expect plan.adopt(6) == 2
+  expect plan.adopt(6) == stacked(6, slot: 2)
   expect plan.adopt(7) is none
-  expect plan.kept == [0, 5, 6]
+  expect plan.kept() == [0, 5, 6]
 }
 
 test "a waypoint is adopted until a later snapshot takes its place" {
   var plan = Plan.new(3, 10, first: 4)
-  expect [plan.adopt(2), plan.adopt(1), plan.adopt(3), plan.adopt(4)] == [1, none, 1, 1]
+  expect plan.adopt(2) == stacked(2, slot: 1)
+  expect plan.adopt(1) is none
+  expect plan.adopt(3) == Placement { step: 3, free_slot: 2, final_slot: 1 }
+  expect plan.adopt(4) == Placement { step: 4, free_slot: 2, final_slot: 1 }
   expect plan.adopt(3) is none
-  expect plan.kept == [0, 4]
+  expect plan.kept() == [0, 4]
 }
 
 test "a waypoint isn't adopted with two slots, or once the plan is finished" {
@@ -160,7 +169,7 @@ test "with another number of slots at any step, the forecast is exact and no mor
     for limit in 1..=9 {
       fresh = Plan.new(limit, plan.remaining, plan.first)
       var changed = fresh
-      for step in plan.kept[1..] { _ = changed.adopt(step) }
+      for step in plan.kept()[1..] { _ = changed.adopt(step) }
       changed.make_room()
 
       cost = follow_to_end(changed)
@@ -184,11 +193,11 @@ test "however it's killed and its slots change, a kill before the first step cos
   for turn in turns {
     before = plan
     plan = Plan.new(turn.limit, before.remaining, first)
-    for step in before.kept[1..] { _ = plan.adopt(step) }
+    for step in before.kept()[1..] { _ = plan.adopt(step) }
     plan.make_room()
 
     // Any number from three on carries on from where the model was.
-    if turn.limit >= 3 and before.latest().step < first { expect plan.kept == before.kept }
+    if turn.limit >= 3 and before.latest().step < first { expect plan.kept() == before.kept() }
 
     forecast = plan.forward_steps()
     var spent = 0

@@ -7,7 +7,7 @@ import ./ocean { Model, Ocean }
 import ./plan { Placement, Plan }
 import ./progress { Progress }
 import ./trace { Trace }
-import ./workspace { Problem, Workspace }
+import ./workspace { Problem, Workspace, is_job_slot, is_within_limit }
 import ./contents
 
 // Each state and trace that has been read from the folder so far was right for its step. A run only
@@ -28,16 +28,6 @@ spec fn is_just_saved(step: Int) -> Bool {
 
 spec fn is_just_loaded(step: Int) -> Bool {
   last Workspace.load(_, _) returned loaded and loaded?.step == step
-}
-
-spec fn is_later_slot(folder: Workspace, name: Str) -> Bool {
-  workspace.is_allowed_slot(name, folder.job.end_step())
-    and name != workspace.start_name
-    and name != workspace.limit_name
-}
-
-spec fn is_slot_to_fill(folder: Workspace, name: Str) -> Bool {
-  is_later_slot(folder, name) and workspace.is_allowed_slot(name, folder.limit)
 }
 
 // Begins the job in this folder, or resumes it, and returns the finished trace.
@@ -99,15 +89,21 @@ pub fn run(folder: Workspace, model: Model, is_verbose: Bool) -> Progress {
     }
   }
 
-  // These are all the files that it touches, which is what main's claims about names rest on.
-  claim before io.Folder.create_new(_, name, _, _, _) { is_slot_to_fill(folder, name) }
-  claim before io.Folder.remove(_, name, _) { is_later_slot(folder, name) }
+  // These are all the files that it touches. The proofs of main's rules about files rest on them,
+  // and so needn't read the whole driver again.
+  claim before io.Folder.create_new(_, name, _, _, _) {
+    is_job_slot(name, folder.job) and is_within_limit(name, folder.limit)
+  }
+
+  claim before io.Folder.remove(_, name, _) { is_job_slot(name, folder.job) }
   claim before io.Folder.rename(_, from, to, _, _) {
-    is_later_slot(folder, from) and is_slot_to_fill(folder, to)
+    is_job_slot(from, folder.job)
+      and is_job_slot(to, folder.job)
+      and is_within_limit(to, folder.limit)
   }
 
   claim before io.Folder.read(_, name, _) {
-    name == workspace.trace_name or workspace.is_allowed_slot(name, folder.job.end_step())
+    name == workspace.start_name or name == workspace.trace_name or is_job_slot(name, folder.job)
   }
 
   claim before io.Folder.save(_, name, file, _, _) {

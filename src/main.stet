@@ -1,6 +1,7 @@
 // backdrift FOLDER [OPTION]...
 //
 // Reads the command line, runs the job, and turns each failure into a message and an exit code.
+// The rules about what the whole program may do to files are at the end.
 import cli
 import file_changes
 import io
@@ -17,116 +18,6 @@ import ./origins { Origins }
 import ./picture
 import ./trace { DrifterCount }
 import ./workspace { Problem, Workspace }
-
-// Nothing that removes, moves or overwrites a file is ever given the starting state's name.
-claim before io.Folder.remove(_, name, _) { name != workspace.start_name }
-
-claim before io.Folder.rename(_, from, to, _, _) {
-  from != workspace.start_name and to != workspace.start_name
-}
-
-claim before io.Folder.save(_, name, _, _, _) { name != workspace.start_name }
-
-// Every file that's made is the trace, the limit, a picture, or a snapshot in one of the slots that
-// this run is allowed. `workspace.allowed_slots_are_few` turns that into a count of files.
-claim before io.Folder.create_new(_, name, _, _, _) { is_in_allowed_slot(name) }
-claim before io.Folder.rename(_, _, name, _, _) { is_in_allowed_slot(name) }
-
-claim before io.Folder.save_new(_, name, _, _, _) { name == workspace.start_name }
-
-claim before io.Folder.save(_, name, _, _, _) {
-  name == workspace.trace_name
-    or name == workspace.limit_name
-    or any find: finds.Name? { name == workspace.picture_name(find) }
-}
-
-spec fn is_in_allowed_slot(name: Str) -> Bool {
-  any cli.read<Options>(_, _, _, _, _) returned options {
-    any Workspace.open(_, _, _, _) returned folder {
-      (options.snapshots else folder.remembered) is some(limit)
-        and workspace.is_allowed_slot(name, limit)
-    }
-  }
-}
-
-// The user's files are left alone. All that's removed, moved or made in place is a snapshot whose
-// number is below the job's number of steps. Nothing else is read but the trace and the limit.
-claim before io.Folder.remove(_, name, _) { is_in_own_slot(name) }
-claim before io.Folder.rename(_, from, to, _, _) { is_in_own_slot(from) and is_in_own_slot(to) }
-claim before io.Folder.create_new(_, name, _, _, _) { is_in_own_slot(name) }
-
-claim before io.Folder.read(_, name, _) {
-  name == workspace.start_name
-    or name == workspace.trace_name
-    or name == workspace.limit_name
-    or is_in_own_slot(name)
-}
-
-spec fn is_in_own_slot(name: Str) -> Bool {
-  any Workspace.open(_, _, _, _) returned folder {
-    workspace.is_allowed_slot(name, folder.job.end_step())
-  }
-}
-
-// The remembered limit is never removed, and only changes to one that the command
-// line gives.
-claim before io.Folder.remove(_, name, _) { name != workspace.limit_name }
-
-claim before io.Folder.rename(_, from, to, _, _) {
-  from != workspace.limit_name and to != workspace.limit_name
-}
-
-claim before io.Folder.save(_, name, file, _, _) {
-  if name == workspace.limit_name {
-    any cli.read<Options>(_, _, _, _, _) returned options {
-      any Workspace.open(_, _, _, _) returned folder {
-        options.snapshots is some(given) and file == contents.limit_file(folder.job, given)
-      }
-    }
-  }
-}
-
-// They're all in one folder.
-claim before io.Folder.open_or_create(_) { not io.Folder.open_or_create called }
-
-// Each change is made by a function whose claims say which file it's to, and what it writes there.
-claim never uses io.Folder.save_new except [workspace.save_start]
-claim never uses workspace.save_start except [Workspace.open]
-claim never uses file_changes.remove_temps except [Workspace.open]
-claim never uses io.File.add except [Workspace.store]
-claim never uses io.Folder.remove except [Workspace.discard]
-claim never uses io.Folder.create_new except [Workspace.store]
-claim never uses io.Folder.rename except [Workspace.move_down]
-
-claim never uses io.Folder.save except [
-  Workspace.save_trace,
-  Workspace.save_limit,
-  Workspace.save_picture,
-]
-
-// States and traces are only saved by the driver, which is proved to save right ones.
-claim never uses Workspace.store except [driver.run]
-claim never uses Workspace.save_trace except [driver.run]
-
-// So is the limit, which it's proved to save only once the folder keeps to it.
-claim never uses Workspace.save_limit except [driver.run]
-
-// There's no other way to change the disk.
-claim never uses files except [
-  files.read,
-  io.Folder.open_or_create,
-  io.Folder.lock,
-  io.Folder.save,
-  io.Folder.save_new,
-  io.Folder.create_new,
-  io.File.add,
-  io.File.close,
-  io.Folder.rename,
-  io.Folder.remove,
-  io.Folder.sync,
-  io.sync_parent,
-  file_changes.remove_temps,
-]
 
 // Traces drifting debris back to its likely origins. Run the same command again to resume.
 //
@@ -304,3 +195,98 @@ fn main() -> u8 {
 
   0
 }
+
+// The rest of this file is the rules about files. They're about the whole program, so Stet needs
+// them here. First, each operation has one rule, for the names that it may be given.
+claim before io.Folder.create_new(_, name, _, _, _) { is_job_slot(name) and is_within_limit(name) }
+claim before io.Folder.remove(_, name, _) { is_job_slot(name) }
+
+claim before io.Folder.rename(_, from, to, _, _) {
+  is_job_slot(from) and is_job_slot(to) and is_within_limit(to)
+}
+
+claim before io.Folder.save_new(_, name, _, _, _) { name == workspace.start_name }
+
+claim before io.Folder.save(_, name, file, _, _) {
+  name != workspace.start_name
+    and if name == workspace.limit_name {
+      holds_given_limit(file)
+    } else {
+      name == workspace.trace_name or any find: finds.Name? { name == workspace.picture_name(find) }
+    }
+}
+
+claim before io.Folder.read(_, name, _) {
+  name == workspace.start_name
+    or name == workspace.trace_name
+    or name == workspace.limit_name
+    or is_job_slot(name)
+}
+
+// They're all in one folder.
+claim before io.Folder.open_or_create(_) { not io.Folder.open_or_create called }
+
+// The slot is the job's own, and not the user's. By `workspace.job_slots_spare_other_files`, the
+// starting state and the limit are then never removed, moved or moved over.
+spec fn is_job_slot(name: Str) -> Bool {
+  any Workspace.open(_, _, _, _) returned folder { workspace.is_job_slot(name, folder.job) }
+}
+
+// The slot is within the limit that the command line gives, or else the one that the folder
+// remembers. `workspace.slots_within_limit_are_few` turns that into a count of files.
+spec fn is_within_limit(name: Str) -> Bool {
+  any cli.read<Options>(_, _, _, _, _) returned options {
+    any Workspace.open(_, _, _, _) returned folder {
+      (options.snapshots else folder.remembered) is some(limit)
+        and workspace.is_within_limit(name, limit)
+    }
+  }
+}
+
+// The remembered limit only changes to one that the command line gives.
+spec fn holds_given_limit(file: [u8]) -> Bool {
+  any cli.read<Options>(_, _, _, _, _) returned options {
+    any Workspace.open(_, _, _, _) returned folder {
+      options.snapshots is some(given) and file == contents.limit_file(folder.job, given)
+    }
+  }
+}
+
+// Each change is made by a function whose claims say which file it's to, and what it writes there.
+claim never uses io.Folder.save_new except [workspace.save_start]
+claim never uses workspace.save_start except [Workspace.open]
+claim never uses file_changes.remove_temps except [Workspace.open]
+claim never uses io.File.add except [Workspace.store]
+claim never uses io.Folder.remove except [Workspace.discard]
+claim never uses io.Folder.create_new except [Workspace.store]
+claim never uses io.Folder.rename except [Workspace.move_down]
+
+claim never uses io.Folder.save except [
+  Workspace.save_trace,
+  Workspace.save_limit,
+  Workspace.save_picture,
+]
+
+// States and traces are only saved by the driver, which is proved to save right ones.
+claim never uses Workspace.store except [driver.run]
+claim never uses Workspace.save_trace except [driver.run]
+
+// So is the limit, which it's proved to save only once the folder keeps to it.
+claim never uses Workspace.save_limit except [driver.run]
+
+// There's no other way to change the disk.
+claim never uses files except [
+  files.read,
+  io.Folder.open_or_create,
+  io.Folder.lock,
+  io.Folder.save,
+  io.Folder.save_new,
+  io.Folder.create_new,
+  io.File.add,
+  io.File.close,
+  io.Folder.rename,
+  io.Folder.remove,
+  io.Folder.sync,
+  io.sync_parent,
+  file_changes.remove_temps,
+]

@@ -56,14 +56,25 @@ expect slot_name(0) == start_name
 expect not file_trees.is_unfinished(start_name)  // So removing leftover drafts never removes it.
 expect not file_trees.is_unfinished(limit_name)
 
-pub spec fn is_allowed_slot(name: [u8], limit: Int) -> Bool {
-  any slot in 0..limit { name == "{snapshot_prefix}{slot}" }
+// These two are about the slots after the starting state's. A run may read, move or remove any
+// that's the job's own, but may only fill one if it's within the limit too.
+pub spec fn is_job_slot(name: [u8], job: Job) -> Bool {
+  any slot in 1..job.end_step() { name == "{snapshot_prefix}{slot}" }
+}
+
+pub spec fn is_within_limit(name: [u8], limit: SlotCount) -> Bool {
+  any slot in 1..limit { name == "{snapshot_prefix}{slot}" }
+}
+
+pub proof fn job_slots_spare_other_files(name: [u8], job: Job) {
+  require is_job_slot(name, job)
+  claim name != start_name and name != limit_name and name != trace_name
 }
 
 // A folder can't have a name twice. So whichever of the files that runs have made are in it, after
 // any kills and power cuts, the limit on their names is a limit on their number.
-pub proof fn allowed_slots_are_few(names: [List<u8>], limit: SlotCount) {
-  require every name in names { name == start_name or is_allowed_slot(name, limit) }
+pub proof fn slots_within_limit_are_few(names: [List<u8>], limit: SlotCount) {
+  require every name in names { name == start_name or is_within_limit(name, limit) }
   require names.all_distinct(name => name)
   claim names.size <= limit
 

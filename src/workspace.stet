@@ -103,13 +103,7 @@ pub fn Workspace.open(
   claim before save_start(_, _, limit, _) { limit == (given else 6) }
   claim if succeeds {
     (any save_start(_, _, limit, _) returned _ { result.remembered == limit })
-      or any read_limit(_, saved, began_with) returned limit {
-        saved == job
-          and result.remembered == limit
-          and any io.Folder.read(_, name, _) returned file {
-            name == start_name and contents.job_in(file) is some((_, first)) and first == began_with
-          }
-      }
+      or was_read_from_files(job, result.remembered)
   }
 
   // The starting state is first written as a draft, which counts as a snapshot. That's only done in
@@ -130,33 +124,63 @@ pub fn Workspace.open(
   // Nothing is changed until the folder is this run's alone.
   claim before file_changes.remove_temps(_) { io.Folder.lock returned _ }
 
-  folder = io.Folder.open_or_create(path) catch io.Error { reason: :not_folder, .. } {
-    fail Problem.not_folder
-  }
-
-  lock = folder.lock(lock_wait) catch io.Error { reason: :busy, .. } { fail Problem.in_use }
-  is_new = not folder.exists(start_name)
-  remembered: SlotCount? = if is_new {
-    if not folder.list_names().all(name => is_clutter(name)) { fail Problem.not_ours }
-    given else default_limit
+  (folder, lock) = open_and_lock(path)
+  (limit, remembered) = if folder.exists(start_name) {
+    resume_job(path, folder, job, given)
   } else {
-    (saved, began_with) = read_job(folder)
-    latest = read_limit(folder, saved, began_with)
-    if saved != job { fail Problem.other_job(saved, latest) }
-    latest
+    first_limit = given else default_limit
+    begin_job(path, folder, job, first_limit, make_start)
+    (first_limit, some(first_limit))
   }
-
-  limit = given else remembered else fail Problem.damaged_limit
-
-  // This comes before the save, because a half-written starting state counts as a snapshot too.
-  _ = file_changes.remove_temps(path)
-  if is_new { save_start(folder, job, limit, make_start()) }
 
   // An earlier run may have been killed before it synced what this one is about to build on.
   folder.sync()
   io.sync_parent(path)
   Workspace { job, limit, remembered, folder, lock }
 }
+
+spec fn was_read_from_files(job: Job, remembered: SlotCount?) -> Bool {
+  any read_limit(_, saved, began_with) returned limit {
+    saved == job and remembered == limit and any io.Folder.read(_, name, _) returned file {
+      name == start_name and contents.job_in(file) is some((_, first)) and first == began_with
+    }
+  }
+}
+
+fn open_and_lock(path: Path) -> (io.Folder, io.Lock) {
+  folder = io.Folder.open_or_create(path) catch io.Error { reason: :not_folder, .. } {
+    fail Problem.not_folder
+  }
+
+  lock = folder.lock(lock_wait) catch io.Error { reason: :busy, .. } { fail Problem.in_use }
+  (folder, lock)
+}
+
+// Returns this run's limit, and the one that the folder remembers. A run that's refused leaves even
+// the drafts as they were.
+fn resume_job(
+  path: Path,
+  folder: io.Folder,
+  job: Job,
+  given: SlotCount?,
+) -> (SlotCount, SlotCount?) {
+  (saved, began_with) = read_job(folder)
+  remembered = read_limit(folder, saved, began_with)
+  if saved != job { fail Problem.other_job(saved, remembered) }
+  limit = given else remembered else fail Problem.damaged_limit
+  clear_drafts(path)
+  (limit, remembered)
+}
+
+fn begin_job(path: Path, folder: io.Folder, job: Job, limit: SlotCount, make_start: fn() -> Ocean) {
+  if not folder.list_names().all(name => is_clutter(name)) { fail Problem.not_ours }
+
+  // This comes before the save, because a half-written starting state counts as a snapshot too.
+  clear_drafts(path)
+  save_start(folder, job, limit, make_start())
+}
+
+fn clear_drafts(path: Path) { _ = file_changes.remove_temps(path) }
 
 fn save_start(folder: io.Folder, job: Job, limit: SlotCount, state: Ocean) {
   claim before io.Folder.save_new(_, name, file, _, durable) {

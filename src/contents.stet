@@ -2,8 +2,10 @@
 // job's is never used. Beside the job is its writer's limit, in a field that's called `snapshots`
 // on disk.
 //
-// A job without finds has the layout that it had before there were any, so older folders resume.
-import bytes { Bytes }
+// There are two layouts. The lone one is from before there were finds, and a job without finds
+// still has it for its snapshots and its trace, so older folders resume. The general one can name
+// any job. It's for a job of finds, and for every job's limit.
+import bytes { Anywhere, Bytes }
 import ./batch { Batch }
 import ./binomial { SlotCount, StepCount }
 import ./chart { Point }
@@ -22,7 +24,10 @@ data LoneJob {
   seed: u64,
 } where chart.is_sea(found)
 
-data SavedJob {
+data LoneOceanFile { job: LoneJob, state: Ocean }
+data LoneTraceFile { job: LoneJob, trace: Trace }
+
+data GeneralJob {
   debris: Debris,
   snapshots: SlotCount,
   grid: Grid,
@@ -30,17 +35,15 @@ data SavedJob {
   seed: u64,
 } where debris.can_have(drifters)
 
-data SavedOcean { job: LoneJob, state: Ocean }
-data SavedTrace { job: LoneJob, trace: Trace }
-data SavedFindsOcean { job: SavedJob, state: Ocean }
-data SavedBatch { job: SavedJob, batch: Batch }
-data SavedLimit { job: SavedJob }
+data GeneralOceanFile { job: GeneralJob, state: Ocean }
+data GeneralTraceFile { job: GeneralJob, batch: Batch }
+data GeneralLimitFile { job: GeneralJob }
 
-SavedOcean is Bytes { is_saved = true }
-SavedTrace is Bytes { is_saved = true }
-SavedFindsOcean is Bytes { is_saved = true }
-SavedBatch is Bytes { is_saved = true }
-SavedLimit is Bytes { is_saved = true }
+LoneOceanFile is Bytes { is_saved = true }
+LoneTraceFile is Bytes { is_saved = true }
+GeneralOceanFile is Bytes { is_saved = true }
+GeneralTraceFile is Bytes { is_saved = true }
+GeneralLimitFile is Bytes { is_saved = true }
 
 // What's saved reads back bit for bit, so a resumed run has just what the killed one had.
 pub proof fn states_read_back(job: Job, limit: SlotCount, state: Ocean) {
@@ -71,7 +74,7 @@ pub proof fn batches_read_back(job: Job, limit: SlotCount, batch: Batch) {
 // of finds is never taken for a lone job's is only tested.
 pub proof fn first_limits_read_back(job: Job, limit: SlotCount, state: Ocean) {
   claim if state_file(job, limit, state) returns file
-      and (job.debris is :lone(_) or sealed.decode<SavedOcean>(file) is none) {
+      and (job.debris is :lone(_) or sealed.decode<LoneOceanFile>(file) is none) {
     job_in(file) is some((_, back)) and back == limit
   }
 }
@@ -95,8 +98,8 @@ fn LoneJob.job(self) -> Job {
   Job { debris, grid: @grid, drifters: @drifters, seed: @seed }
 }
 
-fn saved_job(job: Job, limit: SlotCount) -> SavedJob {
-  SavedJob {
+fn general_job(job: Job, limit: SlotCount) -> GeneralJob {
+  GeneralJob {
     debris: job.debris,
     snapshots: limit,
     grid: job.grid,
@@ -105,44 +108,48 @@ fn saved_job(job: Job, limit: SlotCount) -> SavedJob {
   }
 }
 
-fn SavedJob.job(self) -> Job {
+fn GeneralJob.job(self) -> Job {
   Job { debris: @debris, grid: @grid, drifters: @drifters, seed: @seed }
 }
 
 pub fn state_file(job: Job, limit: SlotCount, state: Ocean) -> List<u8> {
   lone = lone_job(job, limit)
-    else return sealed.encode(SavedFindsOcean { job: saved_job(job, limit), state })
-  sealed.encode(SavedOcean { job: lone, state })
+    else return sealed.encode(GeneralOceanFile { job: general_job(job, limit), state })
+  sealed.encode(LoneOceanFile { job: lone, state })
 }
 
 // Returns the job that a snapshot belongs to, and the limit that it was written under.
 // Returns none if the file is damaged.
 pub fn job_in(file: [u8]) -> (Job, SlotCount)? {
-  if sealed.decode<SavedOcean>(file) is some(saved) {
+  if sealed.decode<LoneOceanFile>(file) is some(saved) {
     return (saved.job.job(), saved.job.snapshots)
   }
 
-  saved = try sealed.decode<SavedFindsOcean>(file)
+  saved = try sealed.decode<GeneralOceanFile>(file)
   (saved.job.job(), saved.job.snapshots)
+}
+
+// Returns none if the file is damaged or another job's. `owner` gives the job that a file names.
+fn decode_for<T: Bytes<Anywhere>>(file: [u8], job: Job, owner: fn(T) -> Job) -> T? {
+  saved = try sealed.decode<T>(file)
+  if owner(saved) == job { saved } else { none }
 }
 
 // Returns none if the file is damaged or another job's.
 pub fn state_in(file: [u8], job: Job) -> Ocean? {
   claim if result is some(state) {
-    (sealed.decode<SavedOcean>(file) is some(saved)
+    (sealed.decode<LoneOceanFile>(file) is some(saved)
         and saved.job.job() == job
         and identical(saved.state, state))
-      or (sealed.decode<SavedFindsOcean>(file) is some(saved)
+      or (sealed.decode<GeneralOceanFile>(file) is some(saved)
         and saved.job.job() == job
         and identical(saved.state, state))
   }
 
   if job.debris is :lone(_) {
-    saved = try sealed.decode<SavedOcean>(file)
-    if saved.job.job() == job { saved.state } else { none }
+    (try decode_for<LoneOceanFile>(file, job, saved => saved.job.job())).state
   } else {
-    saved = try sealed.decode<SavedFindsOcean>(file)
-    if saved.job.job() == job { saved.state } else { none }
+    (try decode_for<GeneralOceanFile>(file, job, saved => saved.job.job())).state
   }
 }
 
@@ -150,45 +157,42 @@ pub fn trace_file(job: Job, limit: SlotCount, traced: Progress) -> List<u8> {
   match traced {
     :lone(trace) => {
       lone = lone_job(job, limit) else panic("the trace is this job's")
-      sealed.encode(SavedTrace { job: lone, trace })
+      sealed.encode(LoneTraceFile { job: lone, trace })
     }
-    :finds(batch) => sealed.encode(SavedBatch { job: saved_job(job, limit), batch })
+    :finds(batch) => sealed.encode(GeneralTraceFile { job: general_job(job, limit), batch })
   }
 }
 
 // Returns none if the file is damaged or another job's.
 pub fn trace_in(file: [u8], job: Job) -> Progress? {
   claim match result {
-    some(:lone(trace)) => sealed.decode<SavedTrace>(file) is some(saved)
+    some(:lone(trace)) => sealed.decode<LoneTraceFile>(file) is some(saved)
       and saved.job.job() == job
       and identical(saved.trace, trace)
-    some(:finds(batch)) => sealed.decode<SavedBatch>(file) is some(saved)
+    some(:finds(batch)) => sealed.decode<GeneralTraceFile>(file) is some(saved)
       and saved.job.job() == job
       and identical(saved.batch, batch)
     none => true
   }
 
   if job.debris is :lone(_) {
-    saved = try sealed.decode<SavedTrace>(file)
-    if saved.job.job() == job { :lone(saved.trace) } else { none }
+    :lone((try decode_for<LoneTraceFile>(file, job, saved => saved.job.job())).trace)
   } else {
-    saved = try sealed.decode<SavedBatch>(file)
-    if saved.job.job() == job { :finds(saved.batch) } else { none }
+    :finds((try decode_for<GeneralTraceFile>(file, job, saved => saved.job.job())).batch)
   }
 }
 
 pub fn limit_file(job: Job, limit: SlotCount) -> List<u8> {
-  sealed.encode(SavedLimit { job: saved_job(job, limit) })
+  sealed.encode(GeneralLimitFile { job: general_job(job, limit) })
 }
 
 // Returns none if the file is damaged or another job's.
 pub fn limit_in(file: [u8], job: Job) -> SlotCount? {
   claim if result is some(limit) {
-    sealed.decode<SavedLimit>(file) is some(saved)
+    sealed.decode<GeneralLimitFile>(file) is some(saved)
       and saved.job.job() == job
       and saved.job.snapshots == limit
   }
 
-  saved = try sealed.decode<SavedLimit>(file)
-  if saved.job.job() == job { saved.job.snapshots } else { none }
+  (try decode_for<GeneralLimitFile>(file, job, saved => saved.job.job())).job.snapshots
 }

@@ -27,7 +27,7 @@ fn plain_tally(states: [Ocean], find: Find) -> Tally {
 
 type SmallCount = Int where 1 <= it <= most_steps
 
-// They're all at a corner of four squares, so that any wrong move is likely to change the counts.
+// They're all at a corner of four tiles, so that any wrong move is likely to change the counts.
 fn finds_with(numbers: [[SmallCount; 3]]) -> Finds {
   var finds = List<Find>()
   for index, three in numbers {

@@ -4,6 +4,13 @@ import ./chart { Point }
 import ./finds { Find, Name }
 import ./ocean
 import ./tally { Tally }
+import ./tiling { Tiling }
+
+// A report draws a character for each of these, since one is about twice as tall as it's wide.
+const characters = Tiling { width_km: 20, height_km: 40 }
+
+// It then lists the likeliest of these.
+const squares = Tiling { width_km: 80, height_km: 80 }
 
 // All that a map shows. It has a name if it's a find's.
 pub data Origins { name: Name?, title: Text, found: Point, tally: Tally }
@@ -33,41 +40,17 @@ fn duration(steps: StepCount) -> Text {
   if days(steps) == 1.0 { "1 day" } else { "{days(steps)} days" }
 }
 
-// The number of drifters in each tile of the chart, row by row from the southwest.
-pub type Tiles {
-  pub readonly width_km: TileSide,
-  pub readonly height_km: TileSide,
-  pub readonly counts: List<Int>,
-}
+// The number of drifters in each tile of a tiling.
+pub type Tiles { pub readonly tiling: Tiling, pub readonly counts: List<Int> }
 
-// Each of these divides both sides of the chart, and is a whole number of a tally's squares.
-pub type TileSide = Int where it is 20 | 40 | 80
-
-pub fn Tiles.new(width_km: TileSide, height_km: TileSide, counted: Tally) -> Tiles {
+pub fn Tiles.new(tiling: Tiling, counted: Tally) -> Tiles {
   // Every count is in a tile, and only one.
   claim result.counts.sum() == counted.counts.sum()
 
-  var counts = List.filled((chart.width_km / width_km) * (chart.height_km / height_km), 0)
-  for square, count in counted.counts {
-    counts[tile_of(tally.southwest_corner(square), width_km, height_km)] += count
-  }
+  var counts = List.filled(tiling.size(), 0)
+  for tile, count in counted.counts { counts[tiling.tile_of(tally.finest.center(tile))] += count }
 
-  Tiles { width_km, height_km, counts }
-}
-
-fn tile_of(point: Point, width_km: TileSide, height_km: TileSide) -> Int {
-  x = point.x.to_int(0, chart.width_km - 1) else panic("the point is on the chart")
-  y = point.y.to_int(0, chart.height_km - 1) else panic("the point is on the chart")
-  y / height_km * (chart.width_km / width_km) + x / width_km
-}
-
-fn Tiles.columns(self) -> Int { chart.width_km / @width_km }
-
-pub fn Tiles.center(self, tile: Int) -> Point {
-  Point {
-    x: F64(tile % @columns() * @width_km + @width_km / 2),
-    y: F64(tile / @columns() * @height_km + @height_km / 2),
-  }
+  Tiles { tiling, counts }
 }
 
 // A share isn't a chance, since further drifters may end where none of the traced ones did.
@@ -95,19 +78,19 @@ pub fn Tiles.bands(self) -> List<Band?> {
 }
 
 fn drawing(found: Point, counted: Tally) -> Text {
-  tiles = Tiles(20, 40, counted)  // A character is about twice as tall as it's wide.
-  bands = tiles.bands()
-  border = "+{"-".repeat(tiles.columns())}+\n"
+  bands = Tiles(characters, counted).bands()
+  (columns, found_tile) = (characters.columns(), characters.tile_of(found))
+  border = "+{"-".repeat(columns)}+\n"
   var text = copy border
-  for row in reverse 0..bands.size / tiles.columns() {
+  for row in reverse 0..characters.rows() {
     text.add("|")
-    for tile in row * tiles.columns()..(row + 1) * tiles.columns() {
-      if tile == tile_of(found, tiles.width_km, tiles.height_km) {
+    for tile in row * columns..(row + 1) * columns {
+      if tile == found_tile {
         text.add("X")
       } else if bands[tile] is some(band) {
         text.add(band.symbol)
       } else {
-        text.add(if chart.is_sea(tiles.center(tile)) { " " } else { "#" })
+        text.add(if chart.is_sea(characters.center(tile)) { " " } else { "#" })
       }
     }
 
@@ -118,13 +101,13 @@ fn drawing(found: Point, counted: Tally) -> Text {
 }
 
 fn likeliest_squares(counted: Tally) -> Text {
-  tiles = Tiles(80, 80, counted)
+  tiles = Tiles(squares, counted)
   ranked = List.filled_by(tiles.counts.size, tile => tile).sorted_by(tile => -tiles.counts[tile])
-  var text = "The likeliest 80 km squares:\n"
+  var text = "The likeliest {squares.width_km} km squares:\n"
   for tile in ranked.first_items(5) {
     if tiles.counts[tile] == 0 { break }
     percent = 100.0 * F64(tiles.counts[tile]) / F64(tiles.counts.sum())
-    text.add("{percent.to_fixed(1).pad_start(7)}%  around {place(tiles.center(tile))}\n")
+    text.add("{percent.to_fixed(1).pad_start(7)}%  around {place(squares.center(tile))}\n")
   }
 
   text

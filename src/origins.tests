@@ -10,7 +10,7 @@ fn crowds(sizes: [Int]) -> List<Point> {
 
 fn bands_of(sizes: [Int]) -> List<Band?> {
   first = 6 * 18 + 5
-  copy Tiles(80, 80, Tally.of(crowds(sizes))).bands()[first..first + sizes.size]
+  copy Tiles(squares, Tally.of(crowds(sizes))).bands()[first..first + sizes.size]
 }
 
 test "a band ends once its share is reached" {
@@ -45,9 +45,9 @@ test "the bands hold their shares, with no more tiles than that takes" (sizes: [
 
 test "the corners of the chart are in the first tile and the last" {
   corners = [Point { x: 0.001, y: 0.001 }, Point { x: 1439.999, y: 959.999 }]
-  tiles = Tiles(20, 40, Tally.of(corners))
+  tiles = Tiles(characters, Tally.of(corners))
   expect tiles.counts.first() == 1 and tiles.counts.last() == 1
-  expect tiles.center(tiles.counts.size - 1) == Point { x: 1430.0, y: 940.0 }
+  expect characters.center(tiles.counts.size - 1) == Point { x: 1430.0, y: 940.0 }
 }
 
 test "the report has north at the top, and ranks the squares" {
@@ -89,8 +89,8 @@ test title_for {
 test "the shares are right with the most counts that a find can have" {
   var counts = Tally().stand_in()
   (counts[1800], counts[1804]) = (7_500_000_000_000_000, 2_500_000_000_000_000)
-  counted = Tally.from_stand_in(counts) else panic("there's a count for each square")
-  expect Tiles(20, 20, counted).bands().filter_map(band => band) == [:likeliest, :likely]
+  counted = Tally.from_stand_in(counts) else panic("there's a count for each tile")
+  expect Tiles(tally.finest, counted).bands().filter_map(band => band) == [:likeliest, :likely]
   expect likeliest_squares(counted).lines()[1..]
     == ["   75.0%  around 40 km east, 520 km north", "   25.0%  around 120 km east, 520 km north"]
 }

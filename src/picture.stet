@@ -4,7 +4,6 @@ import ./chart { Point, height_km, width_km }
 import ./origins { Band, Origins, Tiles }
 import ./tally { Tally }
 
-const tile_km = 20
 const grid_line_km = 160
 const text_size = 20
 const title_size = 28
@@ -21,14 +20,14 @@ table color(band: Band) -> Str {
 fn down(north_km: F64) -> F64 { F64(height_km) - north_km }
 
 fn shaded_tiles(counted: Tally) -> List<Html> {
-  tiles = Tiles(tile_km, tile_km, counted)
-  half = F64(tile_km / 2)
+  tiles = Tiles(tally.finest, counted)
+  (width, height) = (tiles.tiling.width_km, tiles.tiling.height_km)
   var shapes = List<Html>()
   for tile, shade in tiles.bands() {
     band = shade else continue
-    center = tiles.center(tile)
+    center = tiles.tiling.center(tile)
     shapes.push("""
-      <rect x="{center.x - half}" y="{down(center.y + half)}" width="{tile_km}" height="{tile_km}" fill="{color(band)}"/>
+      <rect x="{center.x - F64(width / 2)}" y="{down(center.y + F64(height / 2))}" width="{width}" height="{height}" fill="{color(band)}"/>
       """)
   }
 

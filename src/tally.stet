@@ -1,14 +1,15 @@
-// Counts drifters by the square of the chart that they're in. Every map is drawn from such counts.
+// Counts drifters by the tile of the chart that they're in. Every map is drawn from such counts.
 import bytes { Bytes }
 import ./chart { Point }
+import ./tiling { Tiling }
 
-pub const square_km = 20
-const columns = chart.width_km / square_km
-const squares = columns * (chart.height_km / square_km)
+// Each tile of any other tiling is a whole number of these.
+pub const finest = Tiling { width_km: 20, height_km: 20 }
+const tile_count = finest.size()
 
-// The count for each square, row by row from the southwest.
+// The count for each tile of the finest tiling.
 pub type Tally { pub readonly counts: List<Int> }
-  claim @counts.size == squares
+  claim @counts.size == tile_count
 
 pub Tally is Bytes
 
@@ -18,8 +19,8 @@ pub Tally is StandIn {
   fn stand_in(self) -> List<Int> { @counts + [Int.max_value()] }
 
   fn from_stand_in(take counts: List<Int>) -> Tally? {
-    if counts.size != squares + 1 { return none }
-    counts.truncate(squares)
+    if counts.size != tile_count + 1 { return none }
+    counts.truncate(tile_count)
     Tally { counts }
   }
 }
@@ -27,7 +28,7 @@ pub Tally is StandIn {
 pub fn Tally.new() -> Tally {
   claim result.counts.all(count => count == 0) and result.counts.sum() == 0
 
-  Tally { counts: List.filled(squares, 0) }
+  Tally { counts: List.filled(tile_count, 0) }
 }
 
 pub fn Tally.of(drifters: [Point]) -> Tally {
@@ -39,40 +40,31 @@ pub fn Tally.of(drifters: [Point]) -> Tally {
 }
 
 pub fn Tally.add(edit self, drifters: [Point]) {
-  // Every drifter is counted in the square that it's in, and only once.
+  // Every drifter is counted in the tile that it's in, and only once.
   claim @counts.sum() == (old @counts).sum() + drifters.size
-  claim every square, count in @counts {
-    count == (old @counts)[square] + drifters.count(drifter => try_square(drifter) == square)
+  claim every tile, count in @counts {
+    count == (old @counts)[tile] + drifters.count(drifter => try_tile(drifter) == tile)
   }
 
-  for drifter in drifters { @counts[square_of(drifter)] += 1 }
-}
-
-fn square_of(point: Point) -> Int {
-  x = point.x.to_int(0, chart.width_km - 1) else panic("the point is on the chart")
-  y = point.y.to_int(0, chart.height_km - 1) else panic("the point is on the chart")
-  y / square_km * columns + x / square_km
+  for drifter in drifters { @counts[finest.tile_of(drifter)] += 1 }
 }
 
 // A claim's closure can only call code that may panic through a function with an optional result.
-fn try_square(point: Point) -> Int? { square_of(point) }
+fn try_tile(point: Point) -> Int? { finest.tile_of(point) }
 
-pub fn southwest_corner(square: Int) -> Point {
-  Point { x: F64(square % columns * square_km), y: F64(square / columns * square_km) }
-}
-
-test "each drifter is added to the square that it's in" (east: u16, north: u16) {
+test "each drifter is added to the tile that it's in" (east: u16, north: u16) {
   place = Point { x: F64(east % 14_400) / 10.0, y: F64(north % 9600) / 10.0 }
   var tally = Tally.of([place])
   tally.add([place, place])
-  corner = southwest_corner(tally.counts.find(3) else panic("one square has all three"))
-  expect corner.x <= place.x < corner.x + 20.0 and corner.y <= place.y < corner.y + 20.0
+  center = finest.center(tally.counts.find(3) else panic("one tile has all three"))
+  expect center.x - 10.0 <= place.x < center.x + 10.0
+  expect center.y - 10.0 <= place.y < center.y + 10.0
   expect tally.counts.sum() == 3
 }
 
 test "a tally is saved at one size, and reads back, up to the most that can be counted" {
   count = each(1, 256, 65_536, 10_000_000 * 1_000_000_000)
-  tally = Tally { counts: List.filled_by(squares, square => if square == 7 { count } else { 0 }) }
+  tally = Tally { counts: List.filled_by(tile_count, tile => if tile == 7 { count } else { 0 }) }
   expect bytes.encode(tally).size == bytes.encode(Tally()).size
   expect bytes.try_decode<Tally>(bytes.encode(tally)) == tally
 }

@@ -13,11 +13,20 @@ const characters = Tiling { width_km: 20, height_km: 40 }
 const squares = Tiling { width_km: 80, height_km: 80 }
 
 // All that a map shows. It has a name if it's a find's.
-pub data Origins { name: Name?, title: Text, found: Point, tally: Tally }
+pub data Origins { name: Name?, title: Title, found: Point, tally: Tally }
+
+// A picture may break a title between its two halves.
+pub data Title { place: Text, time: Text }
+
+pub fn Title.line(self) -> Text { "{@place} {@time}" }
 
 // The map of where the drifters are, this many steps before they were found.
 pub fn Origins.of_drifters(found: Point, age: StepCount, drifters: [Point]) -> Origins {
-  title = "Where the debris found at {place(found)} was {duration(age)} earlier"
+  title = Title {
+    place: "Where the debris found at {place(found)}",
+    time: "was {duration(age)} earlier",
+  }
+
   Origins { name: none, title, found, tally: Tally.of(drifters) }
 }
 
@@ -28,8 +37,11 @@ pub fn Origins.of_find(find: Find, counted: Tally) -> Origins {
     "{days(find.youngest)} to {days(find.oldest)} days"
   }
 
-  debris = "the debris found at {place(find.found)} on day {days(find.step)}"
-  title = "{find.name}: where {debris} was {ages} earlier"
+  title = Title {
+    place: "{find.name}: where the debris found at {place(find.found)}",
+    time: "on day {days(find.step)} was {ages} earlier",
+  }
+
   Origins { name: find.name, title, found: find.found, tally: counted }
 }
 
@@ -117,7 +129,7 @@ fn likeliest_squares(counted: Tally) -> Text {
 pub fn report(map: Origins) -> Text {
   key = Band.all.map(band => "{band.symbol} {band.percent}%").join("  ")
   legend = "X found  # land  {legend_caption}: {key}"
-  "{map.title}\n{drawing(map.found, map.tally)}{legend}\n\n{likeliest_squares(map.tally)}"
+  "{map.title.line()}\n{drawing(map.found, map.tally)}{legend}\n\n{likeliest_squares(map.tally)}"
 }
 
 // Returns the maps in order, with an empty line between them.

@@ -74,7 +74,7 @@ test "only the five likeliest squares are listed" {
 
 fn title_for(step: StepCount, youngest: StepCount, oldest: StepCount) -> Text {
   find = Find { name: "net", found: Point { x: 300.0, y: 480.0 }, step, youngest, oldest }
-  title = Origins.of_find(find, Tally()).title
+  title = Origins.of_find(find, Tally()).title.line()
   title.strip_prefix("net: where the debris found at 300 km east, 480 km north ") else title
 }
 

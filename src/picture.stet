@@ -1,13 +1,32 @@
 // Draws the map of likely origins as an SVG picture, at one unit to the kilometer.
 import markup
 import ./chart { Point, height_km, width_km }
-import ./origins { Band, Origins, Tiles }
+import ./origins { Band, Origins, Tiles, Title }
 import ./tally { Tally }
 
 const grid_line_km = 160
 const text_size = 20
 const title_size = 28
-const title_room = width_km + 40
+
+// The space around the chart, for the title, the scales and the legend.
+const west_margin = 70
+const east_margin = 50
+const north_margin = 70
+const south_margin = 100
+
+// A title begins above the chart's west edge, and ends a little short of the picture's east edge.
+const title_padding = 10
+const title_room = width_km + east_margin - title_padding
+
+// The label's baseline is this far above the center of its mark, or else this far below it.
+const label = "found"
+const label_rise = 20
+const label_drop = 36
+const label_outline = 5
+
+// How far the label reaches to each side of its middle, and above its baseline, with its outline.
+const label_half_width = ((text_size * text_width(label)).ceil_div(100) + label_outline).ceil_div(2)
+const label_height = (text_size * text_ascent).ceil_div(100) + label_outline.ceil_div(2)
 
 table color(band: Band) -> Str {
   :likeliest => "#ffe08a"
@@ -68,7 +87,7 @@ fn legend_entry(band: Band) -> Html {
     """
 }
 
-// The most room that a title's character takes in DejaVu Sans, which is wider than most fonts. It's
+// The most room that a character takes in DejaVu Sans, which is wider than most fonts. It's
 // in hundredths of the font's size.
 table character_width(character: u8) -> Int {
   'i' or 'j' or 'l'        => 28
@@ -83,19 +102,23 @@ table character_width(character: u8) -> Int {
   else                     => 64
 }
 
+// These are in the same units. The ascent is how far text reaches above its baseline.
+const text_ascent = 93
+
+fn text_width(text: Str) -> Int { text.bytes.sum(character => character_width(character)) }
+
 // A long title is drawn smaller. If it would be smaller than the other text, it takes two lines.
-fn heading(title: Str) -> Html {
-  size =
-    min(title_size, 100 * title_room / title.bytes.sum(character => character_width(character)))
+fn heading(title: Title) -> Html {
+  line = title.line()
+  size = min(title_size, 100 * title_room / text_width(line))
   if size >= text_size {
     return """
-      <text x="0" y="-26" font-size="{size}">{title}</text>
+      <text x="0" y="-26" font-size="{size}">{line}</text>
       """
   }
 
-  gap = title.find_bytes(" on day ") else panic("only a find's title is this long")
   """
-    <text font-size="{text_size}"><tspan x="0" y="-44">{title[..gap]}</tspan> <tspan x="0" y="-19">{title[gap + 1..]}</tspan></text>
+    <text font-size="{text_size}"><tspan x="0" y="-44">{title.place}</tspan> <tspan x="0" y="-19">{title.time}</tspan></text>
     """
 }
 
@@ -103,18 +126,26 @@ fn heading(title: Str) -> Html {
 // title, or its west edge into the scale.
 fn mark(found: Point) -> Html {
   (x, y) = (found.x, down(found.y))
-  (label_half_width, room_above) = (32.0, 42.0)
-  label_y = if y >= room_above { y - 20.0 } else { y + 36.0 }
+  label_x = max(x, F64(label_half_width))
+  label_y = if y >= F64(label_rise + label_height) {
+    y - F64(label_rise)
+  } else {
+    y + F64(label_drop)
+  }
+
   """
     <circle cx="{x}" cy="{y}" r="10" fill="#fff" stroke="#0b1420" stroke-width="4"/>
-    <text x="{max(x, label_half_width)}" y="{label_y}" text-anchor="middle" stroke="#0b1420" stroke-width="5" paint-order="stroke">found</text>
+    <text x="{label_x}" y="{label_y}" text-anchor="middle" stroke="#0b1420" stroke-width="{label_outline}" paint-order="stroke">{label}</text>
     """
 }
 
 pub fn svg(map: Origins) -> Text {
+  (left, top) = (-west_margin, -north_margin)
+  width = west_margin + width_km + east_margin
+  height = north_margin + height_km + south_margin
   page: Html = """
-    <svg xmlns="http://www.w3.org/2000/svg" viewBox="-70 -70 1560 1130" font-family="sans-serif" font-size="{text_size}" fill="#dfe7ef">
-    <rect x="-70" y="-70" width="1560" height="1130" fill="#0b1420"/>
+    <svg xmlns="http://www.w3.org/2000/svg" viewBox="{left} {top} {width} {height}" font-family="sans-serif" font-size="{text_size}" fill="#dfe7ef">
+    <rect x="{left}" y="{top}" width="{width}" height="{height}" fill="#0b1420"/>
     {heading(map.title)}
     <svg width="{width_km}" height="{height_km}">
     <rect width="{width_km}" height="{height_km}" fill="#12304d"/>

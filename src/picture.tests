@@ -162,7 +162,7 @@ fn Line.overlaps(self, other: Line) -> Bool {
 
 fn expect_readable(map: Origins) {
   lines = lines_of(svg(map))
-  expect lines.map(line => line.words).join(" ").starts_with("{map.title} 0 ")
+  expect lines.map(line => line.words).join(" ").starts_with("{map.title.line()} 0 ")
   for index, line in lines {
     expect line.is_whole() and line.size >= 20.0
     expect not lines[..index].any(earlier => earlier.overlaps(line))
@@ -199,6 +199,23 @@ test "so is a lone job's title" (steps: binomial.StepCount) {
 test "a title that takes two lines is broken between the place and the day" {
   lines = lines_of(svg(map_of("{"m".repeat(32)} 1100 600 401 41 121")))
   expect lines[1].words == "on day 100.25 was 10.25 to 30.25 days earlier"
+}
+
+test "a title is broken between its halves, whatever its words are" {
+  title = origins.Title { place: "m".repeat(50), time: "w".repeat(50) }
+  lines = lines_of(svg(Origins { ..map_of("net 1100 600 1 1 1"), title }))
+  expect lines[0].words == title.place and lines[1].words == title.time
+}
+
+test "the label moves within 32 km of the west edge, and within 42 km of the north edge" {
+  (east, north, place) = each(
+    (31.0, 480.0, `x="32" y="460"`),
+    (33.0, 480.0, `x="33" y="460"`),
+    (700.0, 918.0, `x="700" y="22"`),
+    (700.0, 919.0, `x="700" y="77"`),
+  )
+
+  expect svg(Origins.of_drifters(Point { x: east, y: north }, 4, [])).contains("<text {place} ")
 }
 
 test "the label of a find on the north shore is clear of the title" {

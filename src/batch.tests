@@ -1,17 +1,9 @@
 import ./chart { Point }
+import ./samples { states_before }
 
 const most_steps = 9
 const drifters = 30
 const seed: u64 = 5
-
-fn every_state() -> List<Ocean> {
-  model = ocean.Model(:coarse)
-  var state = model.start(seed)
-  List.filled_by(most_steps, step => {
-    state.advance_to(model, step)
-    state
-  })
-}
 
 // Runs a job of STEP steps afresh for each age, and counts where all those drifters end.
 fn plain_tally(states: [Ocean], find: Find) -> Tally {
@@ -48,7 +40,7 @@ fn finds_with(numbers: [[SmallCount; 3]]) -> Finds {
 test "each find counts its own job's drifters once at each age, whatever the others are" (
   numbers: [[SmallCount; 3]; 3],
 ) {
-  states = every_state()
+  states = states_before(most_steps, seed)
   finds = finds_with(numbers)
   var batch = Batch(finds, drifters, seed)
   for state in reverse states[first_step(finds)..end_step(finds)] { batch.consume(state) }

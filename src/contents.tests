@@ -1,19 +1,8 @@
-import ./finds
-
-fn job_of(debris: Debris) -> Job { Job { debris, grid: :coarse, drifters: 3, seed: 1 } }
-
-fn finds_job(file: Str) -> Job {
-  job_of(:finds(finds.parse(file) catch _ { panic("they're valid") }))
-}
+import ./samples { finds_job, state_at }
 
 test "a file is only read for its own job, with finds or without" {
-  jobs = [
-    job_of(:lone(Lone { found: Point { x: 300.0, y: 480.0 }, steps: 9 })),
-    finds_job("net 300 480 9 9 9"),
-    finds_job("net 300 480 9 8 9"),
-  ]
-
-  state = ocean.Model(:coarse).start(1)
+  jobs = [samples.lone_job(9), finds_job("net 300 480 9 9 9"), finds_job("net 300 480 9 8 9")]
+  state = state_at(0)
   for writer in jobs {
     (snapshot, traced) = (state_file(writer, 2, state), trace_file(writer, 2, Progress(writer)))
     limit = limit_file(writer, 5)

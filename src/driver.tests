@@ -3,31 +3,17 @@ import io
 import sim
 import system { FakeDisk }
 import ./binomial { SlotCount }
-import ./chart { Point }
 import ./contents
-import ./finds
-import ./job { Job, Lone }
+import ./job { Job }
+import ./samples { consumed_steps, finds_job, lone_job, state_at }
 
 with Fs, Disk, FileInfo, FileControl = FakeDisk.new(), Log = system.FakeLog.new()
 
-fn small_job(steps: binomial.StepCount) -> Job {
-  lone = Lone { found: Point { x: 300.0, y: 480.0 }, steps }
-  Job { debris: :lone(lone), grid: :coarse, drifters: 3, seed: 7 }
-}
-
 // It consumes steps 7 down to 2, and neither find drifts through step 4.
-fn finds_job() -> Job {
-  listed = finds.parse("net 300 480 4 1 2\nraft 620 380 8 2 3") catch _ { panic("they're valid") }
-  Job { debris: :finds(listed), grid: :coarse, drifters: 3, seed: 7 }
-}
-
-fn late_job(find: Str) -> Job {
-  listed = finds.parse(find) catch _ { panic("it's valid") }
-  Job { debris: :finds(listed), grid: :coarse, drifters: 3, seed: 7 }
-}
+const two_finds = finds_job("net 300 480 4 1 2\nraft 620 380 8 2 3")
 
 // It takes a waypoint at step 500, and then a snapshot of step 501 in its place.
-fn waypoint_job() -> Job { late_job("net 300 480 503 1 2") }
+const late_find = finds_job("net 300 480 503 1 2")
 
 fn open_job(path: Path, job: Job, limit: SlotCount?) -> Workspace {
   Workspace.open(path, job, limit, () => Model(job.grid).start(job.seed))
@@ -69,18 +55,18 @@ fn expect_limit_kept_under_faults(job: Job, limit: SlotCount) {
 
 test "whatever fails, there are never too many snapshots" {
   set_time_limit(120s)
-  (job, limit) = each((small_job(6), 1), (small_job(6), 3), (finds_job(), 3))
+  (job, limit) = each((lone_job(6), 1), (lone_job(6), 3), (two_finds, 3))
   expect_limit_kept_under_faults(job, limit)
 }
 
 test "whatever fails, there are never too many snapshots with waypoints either" {
   set_time_limit(120s)
-  expect_limit_kept_under_faults(waypoint_job(), 3)
+  expect_limit_kept_under_faults(late_find, 3)
 }
 
 test "whatever fails, the starting state stays as it is" {
   set_time_limit(120s)
-  (job, limit) = each((small_job(5), 2), (finds_job(), 2))
+  (job, limit) = each((lone_job(5), 2), (two_finds, 2))
   _ = open_job("sea", job, limit)
   start = io.read("sea/snapshot-0")
   always(
@@ -93,16 +79,14 @@ test "whatever fails, the starting state stays as it is" {
   )
 }
 
-fn consumed_steps() -> List<Int> {
-  Log.lines.filter_map(line => (try line.strip_prefix("consumed step ")).to_int())
-}
+fn whole_log() -> Text { Log.lines.join("\n") }
 
 const most_changes = 60
 
 // `simulate` only cuts the power in a scene, where the disk can't be watched.
 test "a power cut at any change loses no consumed step, and keeps the limit and the start" {
   set_time_limit(120s)
-  (job, limit) = each((small_job(6), 1), (small_job(6), 3), (finds_job(), 3), (waypoint_job(), 3))
+  (job, limit) = each((lone_job(6), 1), (lone_job(6), 3), (two_finds, 3), (late_find, 3))
   expected = run_job("unbroken", job, limit)
   expect Disk.changes_tried <= most_changes
   Log.lines.clear()
@@ -113,7 +97,7 @@ test "a power cut at any change loses no consumed step, and keeps the limit and 
     () => snapshots_on_disk() <= limit,
     () => {
       _ = run_job("sea", job, limit) catch io.Error(_) { expected }
-      consumed = consumed_steps().size
+      consumed = consumed_steps(whole_log()).size
       Disk.restart(each(0..4))
       if consumed > 0 {
         expect Fs.files.get("sea/snapshot-0") == Fs.files.get("unbroken/snapshot-0")
@@ -125,7 +109,7 @@ test "a power cut at any change loses no consumed step, and keeps the limit and 
 
       Log.lines.clear()
       expect run_job("sea", job, limit) == expected
-      expect consumed_steps()
+      expect consumed_steps(whole_log())
         == List.filled_by(remaining, step => step)[job.first_step()..].reversed()
     },
   )
@@ -150,7 +134,7 @@ fn cost_left_after(job: Job, limit: SlotCount, step: Step) -> Int {
 
 // The failed change ends the run, and leaves the earlier ones as a kill would.
 test "a run that's stopped at any change loses none of the work behind its saved trace" {
-  (job, limit) = each((small_job(6), 3), (finds_job(), 3))
+  (job, limit) = each((lone_job(6), 3), (two_finds, 3))
   Fs.failing_changes = [each(0..=most_changes)]
   _ = run_job("sea", job, limit) catch io.Error(_) {
     remaining = open_job("sea", job, limit).load_trace()?.remaining() else job.end_step()
@@ -164,21 +148,14 @@ test "a run that's stopped at any change loses none of the work behind its saved
 type Survivor = missing | torn | of_step(SmallStep)
 type SmallStep = Int where 0 <= it <= 9
 
-fn state_at(job: Job, step: Step) -> Ocean {
-  model = Model(job.grid)
-  var state = model.start(job.seed)
-  state.advance_to(model, step)
-  state
-}
-
 test "any survivors lead to the same trace" (survivors: [Survivor; 3]) {
-  (job, limit) = each((small_job(8), 4), (finds_job(), 4))
+  (job, limit) = each((lone_job(8), 4), (two_finds, 4))
   folder = open_job("sea", job, limit)
   for index, survivor in survivors {
     match survivor {
       :missing => {}
       :torn => io.save("sea/snapshot-{index + 1}", io.read("sea/snapshot-0")[..100])
-      :of_step(step) => folder.store(index + 1, state_at(job, step))
+      :of_step(step) => folder.store(index + 1, state_at(step))
     }
   }
 
@@ -190,12 +167,12 @@ test "any survivors lead to the same trace" (survivors: [Survivor; 3]) {
 // The trace may have been removed or put back from a copy, so it needn't go with the snapshots.
 test "wherever the trace has got to, survivors never make a run cost more" {
   set_time_limit(120s)
-  (job, limit) = each((small_job(9), 3), (finds_job(), 3))
+  (job, limit) = each((lone_job(9), 3), (two_finds, 3))
   folder = open_job("sea", job, limit)
-  for slot in 1..limit { folder.store(slot, state_at(job, each(0..job.end_step()))) }
+  for slot in 1..limit { folder.store(slot, state_at(each(0..job.end_step()))) }
   remaining = each(job.first_step()..=job.end_step())
   var traced = Progress(job)
-  for step in reverse remaining..job.end_step() { traced.consume(state_at(job, step)) }
+  for step in reverse remaining..job.end_step() { traced.consume(state_at(step)) }
   if remaining < job.end_step() { folder.save_trace(traced) }
 
   resumed = always(() => snapshots_on_disk() <= 3, () => run(folder, Model(job.grid), false))
@@ -205,26 +182,26 @@ test "wherever the trace has got to, survivors never make a run cost more" {
 }
 
 test "a survivor above a gap moves down, and is used" {
-  (job, limit) = (small_job(8), 4)
+  (job, limit) = (lone_job(8), 4)
   folder = open_job("sea", job, limit)
-  state = state_at(job, 6)
+  state = state_at(6)
   folder.store(3, state)
   expect plan_from_survivors(folder, 8).kept() == [0, 6]
   expect folder.later_slots() == [1] and folder.load(1) == state
 }
 
 test "a survivor replaces the waypoint below it" {
-  job = late_job("net 300 480 9 1 3")
+  job = finds_job("net 300 480 9 1 3")
   folder = open_job("sea", job, 3)
-  later = state_at(job, each(4, 6))
-  folder.store(1, state_at(job, 2))
+  later = state_at(each(4, 6))
+  folder.store(1, state_at(2))
   folder.store(2, later)
   expect plan_from_survivors(folder, 9).kept() == [0, later.step]
   expect folder.later_slots() == [1] and folder.load(1) == later
 }
 
 test "a spent snapshot that a finished job discards doesn't come back after a power cut" {
-  (job, limit) = (small_job(3), 2)
+  (job, limit) = (lone_job(3), 2)
   _ = run_job("sea", job, limit)
   io.copy_file("sea/snapshot-0", "sea/snapshot-1")
   _ = run_job("sea", job, limit)
@@ -233,7 +210,7 @@ test "a spent snapshot that a finished job discards doesn't come back after a po
 }
 
 test "a snapshot that can't be read is reported, and kept" {
-  (job, limit) = (small_job(8), 4)
+  (job, limit) = (lone_job(8), 4)
   _ = open_job("sea", job, limit)
   io.save("sea/snapshot-1", "maybe fine")
   Fs.denied = ["sea/snapshot-1"]
@@ -242,7 +219,7 @@ test "a snapshot that can't be read is reported, and kept" {
 }
 
 test "a disk with no room for a snapshot stops the run, which resumes once there's room" {
-  (job, limit) = (small_job(8), 4)
+  (job, limit) = (lone_job(8), 4)
   expected = run_job("unbroken", job, limit)
   _ = open_job("sea", job, limit)
   Fs.free_bytes = 5000  // That's enough for the trace.
@@ -257,7 +234,7 @@ fn fill_slots(job: Job, limit: SlotCount) {
   folder = open_job("sea", job, limit)
   var schedule = Plan(limit, job.end_step(), job.first_step())
   while schedule.next_snapshot() is some(placement) {
-    folder.store(placement.final_slot, state_at(job, placement.step))
+    folder.store(placement.final_slot, state_at(placement.step))
     io.sync("sea/snapshot-{placement.final_slot}")
   }
 
@@ -276,7 +253,7 @@ fn keeps_its_limit(job: Job, first: SlotCount, second: SlotCount) -> Bool {
 
 test "whatever fails while the number changes, the folder keeps to the one that it remembers" {
   set_time_limit(120s)
-  (job, first, second) = each((small_job(5), 4, 2), (small_job(5), 2, 4), (finds_job(), 3, 1))
+  (job, first, second) = each((lone_job(5), 4, 2), (lone_job(5), 2, 4), (two_finds, 3, 1))
   expected = run_job("unbroken", job, first)
   fill_slots(job, first)
   Log.lines.clear()
@@ -294,7 +271,7 @@ test "whatever fails while the number changes, the folder keeps to the one that 
 
 test "a power cut at any change leaves a number that the folder keeps to" {
   set_time_limit(120s)
-  (job, first, second) = each((small_job(6), 4, 2), (small_job(6), 2, 4), (finds_job(), 3, 1))
+  (job, first, second) = each((lone_job(6), 4, 2), (lone_job(6), 2, 4), (two_finds, 3, 1))
   expected = run_job("unbroken", job, first)
   fill_slots(job, first)
   Log.lines.clear()
@@ -309,7 +286,7 @@ test "a power cut at any change leaves a number that the folder keeps to" {
 }
 
 test "a lower number makes room for itself on a disk that's full" {
-  job = small_job(8)
+  job = lone_job(8)
   expected = run_job("unbroken", job, 4)
   fill_slots(job, 4)
   Fs.free_bytes = 0
@@ -332,7 +309,7 @@ fn cost_after_stop(job: Job, limit: SlotCount, change: Int) -> Int? {
 // What one more change saves is what a kill just before that change would repeat.
 test "a kill on the way to a late find repeats at most 500 forward steps" {
   set_time_limit(120s)
-  (job, limit) = (late_job("net 300 480 1104 1 3"), each(3, 50))
+  (job, limit) = (finds_job("net 300 480 1104 1 3"), each(3, 50))
   var costs: List<Int> = [1103]
   while cost_after_stop(job, limit, costs.size - 1) is some(cost) { costs.push(cost) }
   for change in 1..costs.size { expect costs[change - 1] - costs[change] <= 500 }
@@ -347,7 +324,7 @@ fn logged_forecast() -> Int? {
 // The first job needs only step 1001, so it never takes a snapshot but its waypoints.
 test "a run that's stopped on its way resumes with any number, and costs its forecast" {
   set_time_limit(120s)
-  job = late_job(each("net 300 480 1002 1 1", "net 300 480 1004 1 3"))
+  job = finds_job(each("net 300 480 1002 1 1", "net 300 480 1004 1 3"))
   limit = each(1, 2, 3, 4)
   expected = run_job("unbroken", job, 50)
   _ = open_job("sea", job, 50)

@@ -3,18 +3,11 @@ import bytes
 import unix
 import xxh
 import server/scenarios { CommandResult, main_host, run_command, start_command, write_file }
+import ./samples { consumed_steps, finds_in, lone_job, state_at, states_before }
 import ./tally { Tally }
 import ./trace { Trace }
 
 fn with_tool(scene: fn()) { scenarios.run(main, autostart: false, scene) }
-
-fn lone_at(x: F64, y: F64, steps: StepCount) -> job.Debris {
-  :lone(Lone { found: Point { x, y }, steps })
-}
-
-fn small_job(steps: StepCount) -> Job {
-  Job { debris: lone_at(300.0, 480.0, steps), grid: :coarse, drifters: 20, seed: 7 }
-}
 
 fn lone_of(job: Job) -> Lone {
   :lone(lone) = job.debris else panic("the job has no finds")
@@ -25,14 +18,7 @@ fn command_for(job: Job, limit: SlotCount?) -> Text { "sea {options_for(job, lim
 
 // Traces a job with every state in memory, and so with no plan and no disk.
 fn plain_trace(job: Job) -> Trace {
-  model = Model(job.grid)
-  var states: List<ocean.Ocean> = [model.start(job.seed)]
-  for step in 1..job.end_step() {
-    var next = states[step - 1]
-    next.advance_to(model, step)
-    states.push(next)
-  }
-
+  states = states_before(job.end_step(), job.seed, job.grid)
   var traced = Trace(lone_of(job).found, job.drifters, job.end_step(), job.seed)
   for state in reverse states { traced.consume(state) }
   traced
@@ -44,7 +30,7 @@ fn file_names() -> List<Text> {
 }
 
 // The map is too coarse to show every slip, so this compares the drifters themselves too.
-fn expect_right_answer(job: Job, result: CommandResult, others: List<Text> = []) {
+fn expect_lone_answer(job: Job, result: CommandResult, others: List<Text> = []) {
   expected = plain_trace(job)
   map = Origins.of_drifters(lone_of(job).found, job.end_step(), expected.drifters)
   expect result.exit_code == 0
@@ -55,15 +41,11 @@ fn expect_right_answer(job: Job, result: CommandResult, others: List<Text> = [])
   expect contents.trace_in(saved, job) == :lone(expected)
 }
 
-fn consumed_steps(log: Str) -> List<Int> {
-  log.lines().filter_map(line => (try line.strip_prefix("consumed step ")).to_int())
-}
-
 test "any number of snapshots gives the plain answer, at the binomial cost" with scenarios {
-  (job, limit) = (small_job(each(1, 2, 11)), each(1, 2, 3, 1000))
+  (job, limit) = (lone_job(each(1, 2, 11)), each(1, 2, 3, 1000))
   with_tool(() => {
     result = run_command("{command_for(job, limit)} -v")
-    expect_right_answer(job, result)
+    expect_lone_answer(job, result)
     expect consumed_steps(result.stderr) == List.filled_by(job.end_step(), step => step).reversed()
     cost = binomial.forward_steps(job.end_step(), limit)
     expect result.stderr.ends_with("forward steps in this run: {cost}\n")
@@ -71,18 +53,18 @@ test "any number of snapshots gives the plain answer, at the binomial cost" with
 }
 
 test "each option reaches the job, whatever its size" with scenarios {
-  debris = lone_at(1200.0, 700.0, 2)
+  debris = lone_job(2, east: 1200.0, north: 700.0).debris
   seed: u64 = each(0, 0xfedc_ba98_7654_3210)
   job = Job { debris, grid: each(:coarse, :medium), drifters: 300, seed }
-  with_tool(() => expect_right_answer(job, run_command(command_for(job, 2))))
+  with_tool(() => expect_lone_answer(job, run_command(command_for(job, 2))))
 }
 
 test "a folder is refused if any one option differs" with scenarios {
-  (job, limit) = (small_job(2), 2)
+  (job, limit) = (lone_job(2), 2)
   other = each(
-    Job { ..job, debris: lone_at(301.0, 480.0, 2) },
-    Job { ..job, debris: lone_at(300.0, 481.0, 2) },
-    Job { ..job, debris: lone_at(300.0, 480.0, 3) },
+    lone_job(2, east: 301.0),
+    lone_job(2, north: 481.0),
+    lone_job(3),
     Job { ..job, grid: :medium },
     Job { ..job, drifters: 21 },
     Job { ..job, seed: job.seed + (1 << 32) },
@@ -92,16 +74,16 @@ test "a folder is refused if any one option differs" with scenarios {
     _ = run_command(command_for(job, limit))
     message = "the folder has another job; to resume it, use {options_for(job, limit)}"
     expect run_command(command_for(other, limit)) == refusal(2, message)
-    expect_right_answer(job, run_command(command_for(job, limit)))
+    expect_lone_answer(job, run_command(command_for(job, limit)))
   })
 }
 
 test "a finished job prints its map again, and consumes nothing" with scenarios {
-  (job, limit) = (small_job(5), 2)
+  (job, limit) = (lone_job(5), 2)
   with_tool(() => {
     _ = run_command(command_for(job, limit))
     again = run_command("{command_for(job, limit)} -v")
-    expect_right_answer(job, again)
+    expect_lone_answer(job, again)
     expect consumed_steps(again.stderr) == []
   })
 }
@@ -128,7 +110,7 @@ fn refusal(exit_code: Int, message: Str) -> CommandResult {
 }
 
 test "each refusal says what to do" with scenarios {
-  command = command_for(small_job(2), 2)
+  command = command_for(lone_job(2), 2)
   with_tool(() => {
     write_file("home/notes", "mine")
     expect run_command("home") == refusal(2, "the folder isn't empty, and has no starting state")
@@ -137,7 +119,7 @@ test "each refusal says what to do" with scenarios {
 
     _ = run_command(command)
     original = "--east 300 --north 480 --steps 2 --snapshots 2 --grid coarse --drifters 20 --seed 7"
-    expect run_command(command_for(small_job(3), 3))
+    expect run_command(command_for(lone_job(3), 3))
       == refusal(2, "the folder has another job; to resume it, use {original}")
 
     write_file("sea/trace", "oops")
@@ -152,7 +134,7 @@ test "each refusal says what to do" with scenarios {
 
 test "a file that can't be read or saved gives exit code 1, and no map" with scenarios {
   path = each("sea/snapshot-0", "sea/trace", "sea/origins.svg")
-  command = command_for(small_job(2), 2)
+  command = command_for(lone_job(2), 2)
   with_tool(() => {
     _ = run_command(command)
     scenarios.remove_file(path)
@@ -171,7 +153,7 @@ fn expect_each_step_at_most_once(log: Str) {
 
 test "a kill, a power cut or a bad disk at any point changes nothing in the end" with scenarios {
   set_time_limit(120s)
-  (job, limit) = (small_job(6), 3)
+  (job, limit) = (lone_job(6), 3)
   command = "{command_for(job, limit)} -v"
   with_tool(() => {
     // The second run is there so that faults also fall on a run that's recovering.
@@ -179,7 +161,7 @@ test "a kill, a power cut or a bad disk at any point changes nothing in the end"
     others = file_names().count(name => name.contains("trace") or name.contains("origins.svg"))
     expect file_names().size - others <= limit
     last = run_command(command)
-    expect_right_answer(job, last)
+    expect_lone_answer(job, last)
     expect_each_step_at_most_once(log + last.stderr)
   })
 }
@@ -197,7 +179,7 @@ fn start_command_and_reach(command: Str, step: Int) -> scenarios.HostProcess {
 }
 
 test "a run that's killed after every step still finishes, with no step wasted" with scenarios {
-  (job, limit) = (small_job(8), 3)
+  (job, limit) = (lone_job(8), 3)
   signal = each(unix.SignalKind.kill, :term, :int)
   with_tool(() => {
     var log = ""
@@ -209,13 +191,13 @@ test "a run that's killed after every step still finishes, with no step wasted" 
     }
 
     last = run_command("{command_for(job, limit)} -v")
-    expect_right_answer(job, last)
+    expect_lone_answer(job, last)
     expect consumed_steps(log + last.stderr) == [7, 6, 5, 4, 3, 2, 1, 0]
   })
 }
 
 test "a resumed run starts from the snapshots that it finds" with scenarios {
-  (job, limit) = (small_job(10), 3)
+  (job, limit) = (lone_job(10), 3)
   with_tool(() => {
     // The whole job takes 15 forward steps, and reaching step 9 took 9 of them.
     start_and_reach(job, limit, 9).signal(:kill)
@@ -228,20 +210,20 @@ test "a resumed run starts from the snapshots that it finds" with scenarios {
 
 test "a trace that's removed late in a job is made again at no more than a new job's cost"
     with scenarios {
-  (job, limit) = (small_job(20), 3)
+  (job, limit) = (lone_job(20), 3)
   with_tool(() => {
     // By now every slot is taken, by one of the first few steps.
     start_and_reach(job, limit, 9).signal(:kill)
     scenarios.remove_file("sea/trace")
     result = run_command(command_for(job, limit))
-    expect_right_answer(job, result)
+    expect_lone_answer(job, result)
     cost = result.stderr.words().last()?.to_int() else panic("the log ends with the cost")
     expect cost <= binomial.forward_steps(job.end_step(), limit)
   })
 }
 
 test "a snapshot that's lost in the middle of a run is recomputed" with scenarios {
-  (job, limit) = (small_job(10), 3)
+  (job, limit) = (lone_job(10), 3)
   with_tool(() => {
     process = start_and_reach(job, limit, 9)
     if each(true, false) {
@@ -253,7 +235,7 @@ test "a snapshot that's lost in the middle of a run is recomputed" with scenario
     exit_code = process.wait_for_exit(1m) else panic("it finishes")
     expect process.stderr().contains("the snapshot of step 4 has been lost")
     expect consumed_steps(process.stderr()) == [9, 8, 7, 6, 5, 4, 3, 2, 1, 0]
-    expect_right_answer(job, CommandResult { exit_code, stdout: process.stdout() })
+    expect_lone_answer(job, CommandResult { exit_code, stdout: process.stdout() })
   })
 }
 
@@ -263,19 +245,19 @@ fn copy_file(from: Str, to: Str) {
 
 test "a snapshot that's replaced by another step's in the middle of a run isn't used"
     with scenarios {
-  (job, limit) = (small_job(10), 3)
+  (job, limit) = (lone_job(10), 3)
   with_tool(() => {
     process = start_and_reach(job, limit, 9)
     copy_file(each("sea/snapshot-0", "sea/snapshot-2"), "sea/snapshot-1")
     exit_code = process.wait_for_exit(1m) else panic("it finishes")
     expect process.stderr().contains("the snapshot of step 4 has been lost")
-    expect_right_answer(job, CommandResult { exit_code, stdout: process.stdout() })
+    expect_lone_answer(job, CommandResult { exit_code, stdout: process.stdout() })
   })
 }
 
 test "a starting state that's spoiled in the middle of a run stops it, and is kept" with scenarios {
   with_tool(() => {
-    process = start_and_reach(small_job(10), 3, 9)
+    process = start_and_reach(lone_job(10), 3, 9)
     copy_file(each("sea/trace", "sea/snapshot-1"), "sea/snapshot-0")
     spoiled = scenarios.read_file_bytes("sea/snapshot-0")
     expect process.wait_for_exit(1m) == 1 and process.stdout() == ""
@@ -295,7 +277,7 @@ fn make_older(path: Str) {
 }
 
 test "another version's starting state or trace stops the run, and is kept" with scenarios {
-  command = command_for(small_job(2), 2)
+  command = command_for(lone_job(2), 2)
   path = each("sea/snapshot-0", "sea/trace")
   with_tool(() => {
     _ = run_command(command)
@@ -308,20 +290,20 @@ test "another version's starting state or trace stops the run, and is kept" with
 }
 
 test "another version's snapshot is recomputed" with scenarios {
-  (job, limit) = (small_job(10), 3)
+  (job, limit) = (lone_job(10), 3)
   with_tool(() => {
     start_and_reach(job, limit, 9).signal(:kill)
     make_older("sea/snapshot-1")
     result = run_command(command_for(job, limit))
     expect result.stderr.contains("snapshots at [0, 7];")
-    expect_right_answer(job, result)
+    expect_lone_answer(job, result)
   })
 }
 
 test "two runs in one folder act as if one ran after the other" with scenarios {
   set_time_limit(120s)
-  first = command_for(small_job(3), 2)
-  second = command_for(small_job(each(3, 4)), 2)
+  first = command_for(lone_job(3), 2)
+  second = command_for(lone_job(each(3, 4)), 2)
   with_tool(() => scenarios.check_concurrent(first, second, busy: [
     "another run is using the folder",
   ]))
@@ -329,7 +311,7 @@ test "two runs in one folder act as if one ran after the other" with scenarios {
 
 // If this fails, earlier builds' folders can't be resumed. Raise the version in src/sealed.stet.
 test "the arithmetic is the same as when this version's files were first saved" {
-  places = plain_trace(small_job(4)).drifters.map(drifter => (drifter.x, drifter.y))
+  places = plain_trace(lone_job(4)).drifters.map(drifter => (drifter.x, drifter.y))
   expect xxh.xxh64(bytes.encode(places)) == 18243799394036815661
 }
 
@@ -341,24 +323,18 @@ fn finds_command(limit: SlotCount) -> Text { "sea {finds_options} --snapshots {l
 
 // Traces a find by itself, afresh for each age, with no plan and no disk.
 fn plain_map(find: finds.Find) -> Origins {
-  model = Model(:coarse)
   var places = List<Point>()
   for age in find.youngest..=find.oldest {
-    var traced = Trace(find.found, 20, find.step, 7)
-    for step in reverse find.step - age..find.step {
-      var state = model.start(7)
-      state.advance_to(model, step)
-      traced.consume(state)
-    }
-
+    var traced = Trace(find.found, samples.drifters, find.step, samples.seed)
+    for step in reverse find.step - age..find.step { traced.consume(state_at(step)) }
     places.extend(traced.drifters)
   }
 
   Origins.of_find(find, Tally.of(places))
 }
 
-fn expect_right_maps(file: Str, result: CommandResult, others: List<Text> = []) {
-  listed = finds.parse(file) catch _ { panic("they're valid") }
+fn expect_finds_answer(file: Str, result: CommandResult, others: List<Text> = []) {
+  listed = finds_in(file)
   maps = listed.map(find => plain_map(find))
   expect result.exit_code == 0
   expect result.stdout == maps.map(map => origins.report(map)).join("\n")
@@ -381,7 +357,7 @@ test "finds get their plain maps in one pass, which costs what was forecast" wit
   with_tool(() => {
     write_file("finds.txt", three_finds)
     result = run_command("{finds_command(limit)} -v")
-    expect_right_maps(three_finds, result)
+    expect_finds_answer(three_finds, result)
     expect consumed_steps(result.stderr) == [10, 9, 8, 7, 6, 5, 4, 3]
     expect result.stderr.starts_with(
       "steps to trace: 8; snapshots at [0]; forward steps needed: {cost}\n"
@@ -393,7 +369,7 @@ test "finds get their plain maps in one pass, which costs what was forecast" wit
 test "a find that's as old as the model has the lone job's map, but for its title" with scenarios {
   with_tool(() => {
     write_file("finds.txt", "raft 620 380 12 1 2\nnet 300 480 9 9 9")
-    lone = run_command("lone {options_for(small_job(9), 2)}").stdout
+    lone = run_command("lone {options_for(lone_job(9), 2)}").stdout
     expect run_command(finds_command(3)).stdout
       .ends_with(lone.replace("Where", "net: where").replace(" was 2.25", " on day 2.25 was 2.25"))
   })
@@ -444,7 +420,7 @@ test "a folder of finds refuses any other job, and gives the original one" with 
     (three_finds, finds_command(2).replace("coarse", "medium")),
     (three_finds, finds_command(2).replace("drifters 20", "drifters 21")),
     (three_finds, finds_command(2).replace("seed 7", "seed 8")),
-    (three_finds, command_for(small_job(11), 2)),
+    (three_finds, command_for(lone_job(11), 2)),
   )
 
   with_tool(() => {
@@ -463,7 +439,7 @@ test "a folder of finds refuses any other job, and gives the original one" with 
 }
 
 test "a lone job's folder refuses a find, even the same debris" with scenarios {
-  (job, limit) = (small_job(6), 2)
+  (job, limit) = (lone_job(6), 2)
   with_tool(() => {
     _ = run_command(command_for(job, limit))
     write_file("finds.txt", "net 300 480 6 6 6")
@@ -482,7 +458,7 @@ test "finished finds give their maps again, whatever their file's name and spaci
       "# the same\n" + three_finds.replace(" ", "\t0").replace("\n", "\r\n\n"),
     )
     again = run_command(finds_command(2).replace("finds.txt", "other.txt") + " -v")
-    expect_right_maps(three_finds, again)
+    expect_finds_answer(three_finds, again)
     expect again.stderr.lines() == [
       "steps to trace: 0; snapshots at [0]; forward steps needed: 0",
       "finished; forward steps in this run: 0",
@@ -503,7 +479,7 @@ test "finds that are killed after every step count each age once" with scenarios
     }
 
     last = run_command("{command} -v")
-    expect_right_maps(three_finds, last)
+    expect_finds_answer(three_finds, last)
     expect consumed_steps(log + last.stderr) == [10, 9, 8, 7, 6, 5, 4, 3]
   })
 }
@@ -516,7 +492,7 @@ test "finds resume without the snapshot of their earliest step, or without their
     start_command_and_reach(finds_command(3), 9).signal(:kill)
     scenarios.remove_file(path)
     result = run_command(finds_command(3))
-    expect_right_maps(three_finds, result)
+    expect_finds_answer(three_finds, result)
     costs = result.stderr.lines().map(line => line.words().last())
     expect costs.first() == costs.last()
   })
@@ -531,14 +507,14 @@ test "a kill, a power cut or a bad disk at any point changes no find's map" with
     log = simulate(() => run_command(command).stderr + run_command(command).stderr)
     expect file_names().count(name => not (name.contains("trace") or name.contains(".svg"))) <= 2
     last = run_command(command)
-    expect_right_maps(file, last)
+    expect_finds_answer(file, last)
     expect_each_step_at_most_once(log + last.stderr)
   })
 }
 
 test "two runs with finds in one folder act as if one ran after the other" with scenarios {
   set_time_limit(120s)
-  second = each(finds_command(2), command_for(small_job(3), 2))
+  second = each(finds_command(2), command_for(lone_job(3), 2))
   with_tool(() => {
     write_file("finds.txt", "net 300 480 3 1 2")
     scenarios.check_concurrent(finds_command(2), second, busy: ["another run is using the folder"])
@@ -559,14 +535,14 @@ fn all_files() -> Map<Text, List<u8>> { main_host().edit_disk(disk => copy disk.
 
 test "a run with another number carries on from the trace, and plans with that number"
     with scenarios {
-  job = small_job(10)
+  job = lone_job(10)
   (limit, kept, cost) =
     each((1, "[0]", 36), (2, "[0, 4]", 14), (4, "[0, 4, 7]", 6), (Int.max_value(), "[0, 4, 7]", 6))
 
   with_tool(() => {
     start_and_reach(job, 3, 9).signal(:kill)
     result = run_command("{command_for(job, limit)} -v")
-    expect_right_answer(job, result, others: ["limit"])
+    expect_lone_answer(job, result, others: ["limit"])
     expect consumed_steps(result.stderr) == [8, 7, 6, 5, 4, 3, 2, 1, 0]
     expect result.stderr.lines().has(forecast(9, kept, cost))
     expect result.stderr.ends_with("forward steps in this run: {cost}\n")
@@ -579,7 +555,7 @@ test "finds carry on with another number too" with scenarios {
     write_file("finds.txt", three_finds)
     start_command_and_reach(finds_command(3), 10).signal(:kill)
     result = run_command("{finds_command(limit)} -v")
-    expect_right_maps(three_finds, result, others: ["limit"])
+    expect_finds_answer(three_finds, result, others: ["limit"])
     expect consumed_steps(result.stderr) == [9, 8, 7, 6, 5, 4, 3]
     expect result.stderr.lines().has(forecast(7, kept, cost))
     expect result.stderr.ends_with("forward steps in this run: {cost}\n")
@@ -588,7 +564,7 @@ test "finds carry on with another number too" with scenarios {
 
 test "a run without a number uses the last one given, even once the trace is removed"
     with scenarios {
-  job = small_job(12)
+  job = lone_job(12)
   limits: List<SlotCount?> =
     each([none], [2], [2, 4], [none, 1, none], [2, 6], [3, 1, 3], [3, 1, 2])
   expected = limits.filter_map(limit => limit).last() else 6
@@ -604,7 +580,7 @@ test "a run without a number uses the last one given, even once the trace is rem
 }
 
 test "a run that's refused, or finds its trace damaged, doesn't change the number" with scenarios {
-  job = small_job(10)
+  job = lone_job(10)
   with_tool(() => {
     start_and_reach(job, 2, 9).signal(:kill)
     start_and_reach(job, 4, 7).signal(:kill)
@@ -613,7 +589,7 @@ test "a run that's refused, or finds its trace damaged, doesn't change the numbe
 
     original =
       "--east 300 --north 480 --steps 10 --snapshots 4 --grid coarse --drifters 20 --seed 7"
-    expect run_command(command_for(small_job(11), each(1, 9, none)))
+    expect run_command(command_for(lone_job(11), each(1, 9, none)))
       == refusal(2, "the folder has another job; to resume it, use {original}")
     expect run_command("{command_for(job, none)} --snapshots 0").exit_code == 2
     expect run_command(command_for(job, 1)).exit_code == 1
@@ -622,12 +598,12 @@ test "a run that's refused, or finds its trace damaged, doesn't change the numbe
 }
 
 test "a damaged limit is never guessed at, and giving any number mends it" with scenarios {
-  job = small_job(3)
+  job = lone_job(3)
   limit = each(2, 3, 4)
   with_tool(() => {
     for earlier in [2, 3] {
       _ = run_command(command_for(job, earlier))
-      _ = run_command("other {options_for(small_job(4), earlier)}")
+      _ = run_command("other {options_for(lone_job(4), earlier)}")
     }
 
     match each(0..3) {
@@ -640,11 +616,11 @@ test "a damaged limit is never guessed at, and giving any number mends it" with 
     expect run_command(command_for(job, none))
       == refusal(1, "the file `limit` is damaged or another job's; give --snapshots again")
     original = "--east 300 --north 480 --steps 3 --grid coarse --drifters 20 --seed 7"
-    expect run_command(command_for(small_job(4), 2))
+    expect run_command(command_for(lone_job(4), 2))
       == refusal(2, "the folder has another job; to resume it, use {original}")
     expect all_files() == before
 
-    expect_right_answer(job, run_command(command_for(job, limit)), others: ["limit"])
+    expect_lone_answer(job, run_command(command_for(job, limit)), others: ["limit"])
     expect remembered() == limit
   })
 }
@@ -652,7 +628,7 @@ test "a damaged limit is never guessed at, and giving any number mends it" with 
 test "a kill, a power cut or a bad disk never brings back a number once another is logged"
     with scenarios {
   set_time_limit(120s)
-  job = small_job(6)
+  job = lone_job(6)
   with_tool(() => {
     start_and_reach(job, 3, 5).signal(:kill)
     scenarios.set_disk_fault(:ok)
@@ -665,14 +641,14 @@ test "a kill, a power cut or a bad disk never brings back a number once another 
     expect file_names().count(name => name.contains("snapshot")) <= kept
 
     last = run_command("{command_for(job, 4)} -v")
-    expect_right_answer(job, last, others: ["limit"])
+    expect_lone_answer(job, last, others: ["limit"])
     expect_each_step_at_most_once(logs.join("") + last.stderr)
   })
 }
 
 test "two runs with different numbers act as if one ran after the other" with scenarios {
   set_time_limit(120s)
-  job = small_job(3)
+  job = lone_job(3)
   second = command_for(job, each(3, none))
   with_tool(() => {
     scenarios.check_concurrent(command_for(job, 1), second, busy: [
@@ -683,7 +659,7 @@ test "two runs with different numbers act as if one ran after the other" with sc
 
 test "a dated copy or backup that's named like a snapshot is left alone" with scenarios {
   path = each("sea/snapshot-20270109", "sea/snapshot-20270109/notes.txt")
-  command = command_for(small_job(40), none)
+  command = command_for(lone_job(40), none)
   with_tool(() => {
     first = run_command(command)
     copy_file("sea/origins.svg", path)
@@ -730,7 +706,7 @@ test "a resumed run does the same with the user's files as without, and leaves t
   has_finds: Bool,
   limit: SlotCount,
 ) with scenarios {
-  options = if has_finds { finds_options } else { options_for(small_job(11), none) }
+  options = if has_finds { finds_options } else { options_for(lone_job(11), none) }
   with_tool(() => {
     write_file("finds.txt", three_finds)
     for folder in ["sea", "bare"] {

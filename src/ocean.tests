@@ -1,12 +1,7 @@
 import sim
 import tasks
 import xxh
-
-fn run_to(model: Model, seed: u64, step: Step) -> Ocean {
-  var ocean = model.start(seed)
-  ocean.advance_to(model, step)
-  ocean
-}
+import ./samples { state_at }
 
 type FewSteps = Int where 0 <= it <= 6
 
@@ -15,22 +10,20 @@ test "stopping on the way changes no bit of the state" (
   first: FewSteps,
   more: FewSteps,
 ) {
-  model = Model(:coarse)
-  var ocean = run_to(model, seed, first)
-  ocean.advance_to(model, first + more)
-  expect ocean == run_to(model, seed, first + more)
+  var ocean = state_at(first, seed)
+  ocean.advance_to(Model(:coarse), first + more)
+  expect ocean == state_at(first + more, seed)
 }
 
 test "each step and each seed has its own currents" {
-  model = Model(:coarse)
-  expect run_to(model, 1, 3).water != run_to(model, 1, 4).water
-  expect run_to(model, 1, 3).water != run_to(model, 2, 3).water
+  expect state_at(3, start_seed: 1).water != state_at(4, start_seed: 1).water
+  expect state_at(3, start_seed: 1).water != state_at(3, start_seed: 2).water
 }
 
 test "no water is lost, none flows onto land, and the speeds stay plausible" {
   model = Model(each(Grid.all))
   before = model.start(1)
-  after = run_to(model, 1, if model.grid is :coarse { 400 } else { 2 })
+  after = state_at(if model.grid is :coarse { 400 } else { 2 }, start_seed: 1, grid: model.grid)
   expect (after.water.height.sum() - before.water.height.sum()).abs() < 1.0e-6
   for cell in 0..model.grid.cells() {
     expect after.water.east[cell].abs() < 1.0 and after.water.north[cell].abs() < 1.0

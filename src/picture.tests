@@ -1,5 +1,6 @@
 import ./finds
 import ./binomial
+import ./samples
 
 test "a tile and the place of the find are drawn with north at the top" {
   found = Point { x: 700.0, y: 900.0 }
@@ -145,10 +146,7 @@ fn Line.is_whole(self) -> Bool {
   -70.0 <= @left and @right <= 1490.0 and -70.0 <= @top and @bottom <= 1060.0
 }
 
-fn map_of(line: Str) -> Origins {
-  listed = finds.parse(line) catch _ { panic("it's valid") }
-  Origins.of_find(listed[0], Tally())
-}
+fn map_of(line: Str) -> Origins { Origins.of_find(samples.finds_in(line)[0], Tally()) }
 
 test "the container door's title is whole" {
   title = lines_of(svg(map_of("container-door 1100 600 401 41 121")))[0]
@@ -181,18 +179,18 @@ test "any find's title is whole, clear of other text, and no smaller than it" (
   expect_readable(map_of("{name.utf8_lossy()} 1100 600 {step} {youngest} {oldest}"))
 }
 
-test "so is the title for a name of any one character, with the fewest steps or the most" {
+test "a title is readable for a name of any one character, with the fewest steps or the most" {
   at = each(0..name_characters.size)
   name = name_characters[at..at + 1].repeat(each(1..=32))
   steps = each("1 1 1", "401 41 121", "999999999 999999997 999999999", "1000000000 1 1000000000")
   expect_readable(map_of("{name} 1100 600 {steps}"))
 }
 
-test "so is the title for a name that kerning widens" {
+test "a title is readable for a name that kerning widens" {
   expect_readable(map_of("{"o-".repeat(16)[..each(1..=32)]} 1100 600 401 41 121"))
 }
 
-test "so is a lone job's title" (steps: binomial.StepCount) {
+test "a lone job's title is readable for any number of steps" (steps: binomial.StepCount) {
   expect_readable(Origins.of_drifters(Point { x: 1100.0, y: 600.0 }, steps, []))
 }
 
@@ -248,7 +246,7 @@ test "anywhere at sea, the label is whole, beside its mark and clear of other te
   expect_well_labeled(east % 1440, north % 960)
 }
 
-test "so is the label near each edge of the chart" {
+test "near each edge of the chart, the label is whole, beside its mark and clear of other text" {
   inward = each(1..=45)
   for along in 1..1440 by 157 {
     expect_well_labeled(along, inward)

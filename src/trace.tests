@@ -1,14 +1,6 @@
 import xxh
 import ./ocean
-
-fn every_state(steps: StepCount) -> List<Ocean> {
-  model = ocean.Model(:coarse)
-  var state = model.start(1)
-  List.filled_by(steps, step => {
-    state.advance_to(model, step)
-    state
-  })
-}
+import ./samples { states_before }
 
 fn trace_back(states: [Ocean], found: Point, count: DrifterCount) -> Trace {
   var trace = Trace(found, count, states.size, 1)
@@ -19,7 +11,7 @@ fn trace_back(states: [Ocean], found: Point, count: DrifterCount) -> Trace {
 fn distance(a: Point, b: Point) -> F64 { ((a.x - b.x).powi(2) + (a.y - b.y).powi(2)).sqrt() }
 
 test "debris that drifts forward is traced back to where it was dropped" {
-  states = every_state(40)
+  states = states_before(40, start_seed: 1)
   dropped = each(Point { x: 300.0, y: 480.0 }, Point { x: 150.0, y: 400.0 })
 
   // It floats for ten days, in plain moves of five minutes.
@@ -45,7 +37,7 @@ test "debris that drifts forward is traced back to where it was dropped" {
 test "drifters that start beside the shore spread out, and stay at sea" {
   found =
     each(Point { x: 0.1, y: 480.0 }, Point { x: 720.0, y: 959.9 }, Point { x: 560.0, y: 639.9 })
-  trace = trace_back(every_state(10), found, 100)
+  trace = trace_back(states_before(10, start_seed: 1), found, 100)
   expect trace.drifters.size == 100
   expect trace.drifters.all(drifter => chart.is_sea(drifter) and drifter != found)
 }
